@@ -1,0 +1,23 @@
+# Notes
+
+## Open questions for the owner
+- **Who bears the shared remainder?** SPEC.md doesn't say how to split a loss. Hail is charged with
+  what the field would have given without it, in the weather that it really had, and dry weather
+  likewise. What's left is reported as shared, and the claims program decides whether to pay it.
+- **May a loss be negative?** Here it may. Stripped plants drink less, so in a bad drought a storm
+  can leave the field better off than its twin. Cutting that to zero would break the sum.
+- **Which stage is "reached on that day"?** The one at the end of the day, after its warmth is
+  counted. A storm strikes after that day's growth.
+- **What do the insurer's loss charts include?** They're taken to hold only the lasting harm. The
+  growth that's missed while leaves are gone is simulated, so a chart that includes it counts it
+  twice.
+
+## Rules that must always hold
+1. My field and its undamaged twin are the same in every way until the day that hail damages it.
+2. A storm is judged at the stage that my crop had reached on that day.
+3. My crop never goes back to an earlier stage.
+4. The hail loss, the dry-weather loss and the shared remainder add up to my total loss, to the
+   kilogram.
+5. Hail isn't blamed if there was none, and dry weather isn't blamed if the crop never went short.
+6. Leaves only grow back at a stage that allows it, and dead plants stay dead.
+7. No water appears in the soil, or vanishes from it, without being reported.

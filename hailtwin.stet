@@ -1,0 +1,3 @@
+// Separates the yield that a field lost to hail from the yield that it lost to dry weather.
+
+pub module
