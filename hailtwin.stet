@@ -1,3 +1,5 @@
 // Separates the yield that a field lost to hail from the yield that it lost to dry weather.
 
-pub module
+must not panic
+
+import ./src/crop

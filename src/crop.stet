@@ -1,0 +1,151 @@
+// A crop's table of stages, and how warmth moves the crop through them. Neither hail nor drought
+// changes that pace, so all of a field's twins share it.
+
+import ./units { Depth, Share, Temperature, Warmth, degree, percent, whole }
+import ./weather { Weather }
+
+// One stage of a crop that has neither hail nor drought. `yield_built`, `cover` and `root_depth`
+// are their values at its end. Each moves there steadily from the stage before, or from 0 at
+// sowing.
+pub data Stage {
+  // The warmth since sowing at which the next stage begins. At the last stage's, the crop is ripe.
+  ends_at: Warmth,
+  // How much of the harvest the crop has earned.
+  yield_built: Share,
+  // How much of the ground its leaves cover.
+  cover: Share,
+  root_depth: Depth,
+  // How much of a full canopy grows back in a degree-day, with enough water. 0 forbids regrowth.
+  regrowth: Share,
+  // How much of the harvest is lost for good in a degree-day with no water at all.
+  drought_harm: Share,
+} where ends_at > 0
+
+// A crop coefficient, in the units of a Share: 115 percent is 1.15 times what grass uses.
+pub type Thirst = Int where 0 <= it <= 200 * percent
+
+// A crop's table. Its stages are in order, never unbuild yield, and end with all of it built.
+pub data Crop {
+  // The crop doesn't develop below this temperature.
+  base_temperature: Temperature,
+  // It develops no faster above this one.
+  top_temperature: Temperature,
+  // The water that it uses when it covers the ground.
+  thirst: Thirst,
+  // How much of the water that its root zone can offer it uses up before it goes short.
+  easy_water: Share,
+  stages: List<Stage>,
+}
+  where base_temperature < top_temperature,
+    stages.size > 0 and stages[stages.size - 1].yield_built == whole,
+    every i in 1..stages.size { stages[i - 1].ends_at < stages[i].ends_at },
+    every i in 1..stages.size { stages[i - 1].yield_built <= stages[i].yield_built }
+
+// What a day holds for a crop that has neither hail nor drought.
+pub data Growth {
+  // The warmth since sowing, at the end of the day.
+  warmth: Warmth,
+  stage: Size,
+  yield_gain: Share,
+  cover: Share,
+  root_depth: Depth,
+  thirst: Thirst,
+  regrowth: Share,
+  drought_harm: Share,
+}
+
+pub fn Crop.ripe_at(self) -> Warmth { @stages[@stages.size - 1].ends_at }
+
+// Returns a day's growing degree-days.
+pub fn Crop.warmth_of(self, weather: Weather) -> Warmth {
+  low = weather.low.clamp(@base_temperature, @top_temperature)
+  high = weather.high.clamp(@base_temperature, @top_temperature)
+  (low + high - 2 * @base_temperature) / 2
+}
+
+// Returns the index of the stage that this much warmth reaches. A ripe crop stays in its last.
+pub fn Crop.stage_at(self, warmth: Warmth) -> Size {
+  claim result < @stages.size
+  claim every earlier in 0..result { @stages[earlier].ends_at <= warmth }
+  claim warmth < @stages[result].ends_at or result == @stages.size - 1
+
+  @stages.find_where(stage => warmth < stage.ends_at) else (@stages.size - 1)
+}
+
+// The columns of the table that change steadily.
+pub data Shape { yield_built: Share, cover: Share, root_depth: Depth }
+
+pub fn Crop.shape_at(self, warmth: Warmth) -> Shape {
+  proved require warmth <= @ripe_at()
+
+  index = @stage_at(warmth)
+  end = @stages[index].shape()
+  (began_at, start) = if index == 0 {
+    (0, Shape { yield_built: 0, cover: 0, root_depth: 0 })
+  } else {
+    (@stages[index - 1].ends_at, @stages[index - 1].shape())
+  }
+
+  done = warmth - began_at
+  length = @stages[index].ends_at - began_at
+  Shape {
+    yield_built: units.between(start.yield_built, end.yield_built, done, length),
+    cover: units.between(start.cover, end.cover, done, length),
+    root_depth: units.between(start.root_depth, end.root_depth, done, length),
+  }
+}
+
+fn Stage.shape(self) -> Shape {
+  Shape { yield_built: @yield_built, cover: @cover, root_depth: @root_depth }
+}
+
+// Returns the day that follows `before` of warmth since sowing.
+pub fn Crop.growth(self, before: Warmth, weather: Weather) -> Growth {
+  proved require before <= @ripe_at()
+  claim result.warmth == min(before + @warmth_of(weather), @ripe_at())
+  claim result.stage == @stage_at(result.warmth) and result.stage >= @stage_at(before)
+  claim result.yield_gain == @shape_at(result.warmth).yield_built - @shape_at(before).yield_built
+  claim if @stages[result.stage].regrowth == 0 { result.regrowth == 0 }
+
+  warmth = min(before + @warmth_of(weather), @ripe_at())
+  proof yield_never_falls(self, before, warmth)
+  stage = @stage_at(warmth)
+  shape = @shape_at(warmth)
+  Growth {
+    warmth,
+    stage,
+    yield_gain: shape.yield_built - @shape_at(before).yield_built,
+    cover: shape.cover,
+    root_depth: shape.root_depth,
+    thirst: if before == @ripe_at() { 0 } else { @thirst },
+    regrowth: accumulated(@stages[stage].regrowth, warmth - before),
+    drought_harm: accumulated(@stages[stage].drought_harm, warmth - before),
+  }
+}
+
+// Returns what a rate for each degree-day comes to. It can't come to more than everything.
+fn accumulated(rate: Share, warmth: Warmth) -> Share { min(rate * warmth / degree, whole) }
+
+proof fn yield_never_falls(crop: Crop, early: Warmth, late: Warmth) {
+  require early <= late <= crop.ripe_at()
+  claim crop.shape_at(early).yield_built <= crop.shape_at(late).yield_built
+
+  first = crop.stage_at(early)
+  last = crop.stage_at(late)
+  if first < last {
+    stages_build_yield(crop, first, last - 1)
+  } else {
+    began_at = if first == 0 { 0 } else { crop.stages[first - 1].ends_at }
+    start = if first == 0 { 0 } else { crop.stages[first - 1].yield_built }
+    stage = crop.stages[first]
+    length = stage.ends_at - began_at
+    units.between_rises(start, stage.yield_built, early - began_at, late - began_at, length)
+  }
+}
+
+proof fn stages_build_yield(crop: Crop, first: Size, last: Size) {
+  require first <= last < crop.stages.size
+  claim crop.stages[first].yield_built <= crop.stages[last].yield_built
+
+  if first < last { stages_build_yield(crop, first, last - 1) }
+}

@@ -1,0 +1,60 @@
+import ./samples { mild_day, sample_crop }
+import ./units { millimeter }
+
+fn degree_days(low: Int, high: Int) -> Int {
+  sample_crop().warmth_of(Weather { ..mild_day(0), low: low * degree, high: high * degree })
+    / degree
+}
+
+test degree_days {
+  15, 25  => 10
+  -20, 10 => 0
+  0, 20   => 5
+  20, 45  => 15
+  35, 45  => 20
+}
+
+test "a stage begins exactly where the one before it ends, and the last never ends" {
+  stages = [0, 9999, 10_000, 19_999, 20_000, 30_000].map(warmth => sample_crop().stage_at(warmth))
+  expect stages == [0, 0, 1, 1, 2, 2]
+}
+
+test "cover, roots and yield grow steadily through a stage" {
+  expect sample_crop().growth(40 * degree, mild_day(0)) == Growth {
+    warmth: 50 * degree,
+    stage: 0,
+    yield_gain: 2 * percent,
+    cover: 50 * percent,
+    root_depth: 200 * millimeter,
+    thirst: whole,
+    regrowth: 10 * percent,
+    drought_harm: 0,
+  }
+}
+
+test "a day that crosses into a stage earns yield from both, and has the new one's rates" {
+  growth = sample_crop().growth(95 * degree, mild_day(0))
+  expect growth.stage == 1 and growth.yield_gain == 25 * percent / 10
+  expect growth.regrowth == 0 and growth.drought_harm == 5 * percent
+}
+
+test "one day can pass several short stages" {
+  var stages = sample_crop().stages
+  stages[0].ends_at = 1
+  stages[1].ends_at = 2
+  expect Crop { ..sample_crop(), stages }.growth(0, mild_day(0)).stage == 2
+}
+
+test "a ripe crop stops growing and drinking" {
+  crop = sample_crop()
+  last_day = crop.growth(295 * degree, mild_day(0))
+  expect last_day.warmth == crop.ripe_at() and last_day.thirst == whole
+
+  later = crop.growth(crop.ripe_at(), mild_day(0))
+  expect later.warmth == crop.ripe_at() and later.yield_gain == 0 and later.thirst == 0
+}
+
+test "a rate comes to no more than everything" {
+  expect accumulated(percent, 250) == 25 * percent / 10
+  expect accumulated(whole, 20 * degree) == whole
+}

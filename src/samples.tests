@@ -1,0 +1,44 @@
+// Small tables with round numbers, so that a test's answers can be worked out by hand.
+
+import ./crop { Crop, Stage }
+import ./units { degree, millimeter, percent, whole }
+import ./weather { Weather }
+
+// Has three stages of 100 degree-days: leafing, which regrows, then flowering and filling.
+pub fn sample_crop() -> Crop {
+  leafing = Stage {
+    ends_at: 100 * degree,
+    yield_built: 20 * percent,
+    cover: whole,
+    root_depth: 400 * millimeter,
+    regrowth: 1 * percent,
+    drought_harm: 0,
+  }
+
+  flowering = Stage {
+    ..leafing,
+    ends_at: 200 * degree,
+    yield_built: 50 * percent,
+    regrowth: 0,
+    drought_harm: percent / 2,
+  }
+
+  filling = Stage { ..flowering, ends_at: 300 * degree, yield_built: whole, drought_harm: 0 }
+  Crop {
+    base_temperature: 10 * degree,
+    top_temperature: 30 * degree,
+    thirst: whole,
+    easy_water: 50 * percent,
+    stages: [leafing, flowering, filling],
+  }
+}
+
+// Gives the sample crop 10 degree-days, and asks 5 mm of it.
+pub fn mild_day(rain_mm: Int) -> Weather {
+  Weather {
+    low: 15 * degree,
+    high: 25 * degree,
+    rain: rain_mm * millimeter,
+    evaporation: 5 * millimeter,
+  }
+}
