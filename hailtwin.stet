@@ -3,3 +3,4 @@
 must not panic
 
 import ./src/crop
+import ./src/soil

@@ -1,6 +1,7 @@
 // Small tables with round numbers, so that a test's answers can be worked out by hand.
 
 import ./crop { Crop, Stage }
+import ./soil { Layer, Soil }
 import ./units { degree, millimeter, percent, whole }
 import ./weather { Weather }
 
@@ -41,4 +42,16 @@ pub fn mild_day(rain_mm: Int) -> Weather {
     rain: rain_mm * millimeter,
     evaporation: 5 * millimeter,
   }
+}
+
+// Has layers of 100 and 300 mm, which wilt at 10 and 30 mm of water, and are full at 30 and 90.
+pub fn sample_soil() -> Soil {
+  topsoil = Layer {
+    bottom: 100 * millimeter,
+    wilting_point: 10 * percent,
+    field_capacity: 30 * percent,
+    moisture: 30 * percent,
+  }
+
+  Soil { layers: [topsoil, Layer { ..topsoil, bottom: 400 * millimeter }], intake: 50 * millimeter }
 }

@@ -1,0 +1,193 @@
+// Moves water through layers of soil. Each layer is a bucket that spills into the one below.
+
+import ./units { Depth, Share, portion, whole }
+import ./weather { DailyWater }
+
+// One layer of soil. Its three shares are of its volume.
+pub data Layer {
+  // How far below the surface it ends. It begins where the layer above it ends.
+  bottom: Depth,
+  // Neither roots nor the sun can dry it further than this.
+  wilting_point: Share,
+  // Water beyond this drains out of it the same day.
+  field_capacity: Share,
+  // The water in it at sowing.
+  moisture: Share,
+} where bottom > 0, wilting_point < field_capacity
+
+// A field's soil, from the surface down. Only its first layer is dried by the sun.
+pub data Soil {
+  layers: List<Layer>,
+  // The most rain that soaks in during a day. The rest runs off.
+  intake: DailyWater,
+} where layers.size > 0, every i in 1..layers.size { layers[i - 1].bottom < layers[i].bottom }
+
+// What the weather and the crop ask of the soil in one day.
+pub data Demand {
+  rain: DailyWater,
+  // What wet soil would lose to the sun.
+  evaporation: Depth,
+  // What the crop would drink if it could.
+  uptake: Depth,
+  root_depth: Depth,
+  // How much of the water that its root zone can offer the crop uses up before it goes short.
+  easy_water: Share,
+}
+
+// Where a day's water went, in micrometers.
+pub data Flows {
+  runoff: Depth,
+  // Out of the bottom of the lowest layer.
+  drainage: Size,
+  // From the soil's surface.
+  evaporation: Depth,
+  // Through the crop's roots.
+  uptake: Depth,
+}
+
+// The soil at the end of a day. `supply` is how much of the crop's need it met.
+pub data SoilDay { water: List<Depth>, flows: Flows, supply: Share }
+
+pub spec fn Flows.total(self) -> Int { @runoff + @drainage + @evaporation + @uptake }
+
+// Says that `water` has an amount for each layer, which fits in it.
+pub spec fn Soil.holds(self, water: [Depth]) -> Bool {
+  water.size == @layers.size and every i in 0..water.size { water[i] <= @thickness(i) }
+}
+
+pub fn Soil.water_at_sowing(self) -> List<Depth> {
+  claim @holds(result)
+
+  var water = List<Depth>()
+  for i, layer in @layers { water.push(portion(@thickness(i), layer.moisture)) }
+  water
+}
+
+// Rain soaks in, then the sun dries the surface, and then the roots drink.
+pub fn Soil.pass_day(self, before: [Depth], demand: Demand) -> SoilDay {
+  proved require @holds(before)
+  claim @holds(result.water)
+  claim result.water.sum() + result.flows.total() == before.sum() + demand.rain
+
+  var water = copy before
+  soaked = min(demand.rain, @intake)
+  drainage = @soak(edit water, soaked)
+
+  surface = @available(0, water[0])
+  evaporation = portion(demand.evaporation, supply(surface, @offer(0), demand.evaporation))
+  water[0] -= evaporation
+
+  (uptake, crop_supply) = @drink(edit water, demand)
+  flows = Flows { runoff: demand.rain - soaked, drainage, evaporation, uptake }
+  SoilDay { water, flows, supply: crop_supply }
+}
+
+// Fills the layers from the top, and returns what leaves the lowest.
+fn Soil.soak(self, edit water: List<Depth>, rain: DailyWater) -> Size {
+  proved require @holds(water)
+  claim @holds(water)
+  claim water.sum() + result == (old water).sum() + rain
+
+  var sinking: Int = rain
+  for i, layer in @layers {
+    invariant @holds(water) and water.sum() + sinking == (old water).sum() + rain
+    invariant 0 <= sinking <= rain + @top(i)
+
+    arrived = water[i] + sinking
+    water[i] = min(arrived, portion(@thickness(i), layer.field_capacity))
+    sinking = arrived - water[i]
+  }
+
+  sinking
+}
+
+// Returns what the roots took, and how much of the crop's need that is.
+fn Soil.drink(self, edit water: List<Depth>, demand: Demand) -> (Depth, Share) {
+  proved require @holds(water)
+  claim @holds(water)
+  claim water.sum() + result.0 == (old water).sum()
+
+  var reachable = List<Depth>(), total = 0, when_full = 0
+  for i in 0..@layers.size {
+    invariant reachable.size == i and total == reachable.sum()
+    invariant 0 <= total <= @top(i) and 0 <= when_full <= @top(i)
+    invariant every done in 0..i { reachable[done] <= water[done] }
+
+    rooted = @rooted(i, demand.root_depth)
+    reachable.push(portion(@available(i, water[i]), rooted))
+    total += reachable[i]
+    when_full += portion(@offer(i), rooted)
+  }
+
+  met = supply(total, portion(when_full, whole - demand.easy_water), demand.uptake)
+  uptake = portion(demand.uptake, met)
+  draw(edit water, reachable, total, uptake)
+  (uptake, met)
+}
+
+// Takes `amount` from the layers in proportion to what the roots can reach in each. Each layer's
+// rounding is passed on to those below it, so that exactly `amount` is taken.
+fn draw(edit water: List<Depth>, reachable: [Depth], total: Depth, amount: Depth) {
+  proved require reachable.size == water.size and amount <= total and total == reachable.sum()
+  proved require every i in 0..water.size { reachable[i] <= water[i] }
+  claim water.size == (old water).size and water.sum() + amount == (old water).sum()
+  claim every i in 0..water.size { water[i] <= (old water)[i] }
+
+  var wanted: Int = amount, left: Int = total
+  for i, here in reachable {
+    invariant water.size == reachable.size and water.sum() + amount == (old water).sum() + wanted
+    invariant 0 <= wanted <= left <= total and left == reachable[i..].sum()
+    invariant every done in 0..i { water[done] <= (old water)[done] }
+    invariant every later in i..water.size { water[later] == (old water)[later] }
+
+    if here == 0 { continue }
+    taken = wanted * here / left
+    water[i] -= taken
+    wanted -= taken
+    left -= here
+  }
+}
+
+// Returns how much of a need is met. That's all of it while there's `plenty` available, and then
+// falls in a straight line as the soil dries.
+fn supply(available: Depth, plenty: Depth, need: Depth) -> Share {
+  claim portion(need, result) <= available
+
+  enough = max(plenty, need)
+  if available >= enough { whole } else { available * whole / enough }
+}
+
+// Returns the depth at which layer `i` begins, or for one past the last, where the soil ends.
+fn Soil.top(self, i: Size) -> Depth {
+  proved require i <= @layers.size
+
+  if i == 0 { 0 } else { @layers[i - 1].bottom }
+}
+
+fn Soil.thickness(self, i: Size) -> Depth {
+  proved require i < @layers.size
+  claim result > 0
+
+  @layers[i].bottom - @top(i)
+}
+
+// Returns how much of a layer the roots have grown through.
+fn Soil.rooted(self, i: Size, root_depth: Depth) -> Share {
+  proved require i < @layers.size
+
+  (root_depth - @top(i)).clamp(0, @thickness(i)) * whole / @thickness(i)
+}
+
+// Returns the part of a layer's water that's above its wilting point.
+fn Soil.available(self, i: Size, water: Depth) -> Depth {
+  proved require i < @layers.size
+
+  max(water - portion(@thickness(i), @layers[i].wilting_point), 0)
+}
+
+// Returns what's available in a layer that's full.
+fn Soil.offer(self, i: Size) -> Depth {
+  proved require i < @layers.size
+
+  @available(i, portion(@thickness(i), @layers[i].field_capacity))
+}
