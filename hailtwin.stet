@@ -3,4 +3,4 @@
 must not panic
 
 import ./src/crop
-import ./src/soil
+import ./src/plot

@@ -1,0 +1,85 @@
+// Grows one version of a field by a day.
+
+import ./crop { Crop, Growth }
+import ./soil { Demand, Flows, Soil }
+import ./units { Depth, Share, portion, whole }
+import ./weather { Weather }
+
+// One version of the field, at the end of a day. If its crop ripened with no more trouble, it
+// would give `yield_kept` of whatever `yield_built` had then reached.
+pub data Condition {
+  // The leaves that a living plant has, out of those that an undamaged one would.
+  leaves: Share,
+  // The plants that are alive.
+  plants: Share,
+  // How much of the expected harvest it has earned so far.
+  yield_built: Share,
+  // How much of its harvest has escaped lasting harm.
+  yield_kept: Share,
+  // How much of the water that it needed today it got.
+  water_supply: Share,
+  // The water in each layer of its soil.
+  water: List<Depth>,
+  flows: Flows,
+}
+
+// A `watered` crop draws on its soil as a `rainfed` one does, and is given whatever it then lacks.
+pub type Watering = rainfed | watered
+
+pub fn Condition.at_sowing(soil: Soil) -> Condition {
+  Condition {
+    leaves: whole,
+    plants: whole,
+    yield_built: 0,
+    yield_kept: whole,
+    water_supply: whole,
+    water: soil.water_at_sowing(),
+    flows: Flows { runoff: 0, drainage: 0, evaporation: 0, uptake: 0 },
+  }
+}
+
+// Returns the condition after one more day of weather.
+pub fn Condition.grown(
+  self,
+  soil: Soil,
+  crop: Crop,
+  weather: Weather,
+  growth: Growth,
+  watering: Watering,
+) -> Condition {
+  proved require soil.holds(@water) and @yield_built + growth.yield_gain <= whole
+  claim soil.holds(result.water)
+  claim result.water.sum() + result.flows.total() == @water.sum() + weather.rain
+  claim @yield_built <= result.yield_built <= @yield_built + growth.yield_gain
+  claim result.yield_kept <= @yield_kept and result.plants == @plants
+  claim result.leaves >= @leaves and if growth.regrowth == 0 { result.leaves == @leaves }
+
+  day = soil.pass_day(@water, @demand(crop, weather, growth))
+  supply: Share = match watering {
+    :rainfed => day.supply
+    :watered => whole
+  }
+
+  Condition {
+    leaves: min(@leaves + portion(growth.regrowth, supply), whole),
+    plants: @plants,
+    // Missing plants don't slow this, since the loss chart has already charged for them.
+    yield_built: @yield_built + portion(portion(growth.yield_gain, @leaves), supply),
+    yield_kept: portion(@yield_kept, whole - portion(growth.drought_harm, whole - supply)),
+    water_supply: supply,
+    water: day.water,
+    flows: day.flows,
+  }
+}
+
+// Leaves drink for the ground that they cover, and the sun dries the rest.
+fn Condition.demand(self, crop: Crop, weather: Weather, growth: Growth) -> Demand {
+  cover = portion(portion(growth.cover, @leaves), @plants)
+  Demand {
+    rain: weather.rain,
+    evaporation: portion(weather.evaporation, whole - cover),
+    uptake: portion(weather.evaporation, cover) * growth.thirst / whole,
+    root_depth: growth.root_depth,
+    easy_water: crop.easy_water,
+  }
+}

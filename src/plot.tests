@@ -1,0 +1,57 @@
+import ./samples { mild_day, sample_crop, sample_soil }
+import ./units { degree, percent }
+
+// Grows the sample crop for a rainless day, from this many degree-days.
+fn day_after(degree_days: Int, condition: Condition, watering: Watering) -> Condition {
+  growth = sample_crop().growth(degree_days * degree, mild_day(0))
+  condition.grown(sample_soil(), sample_crop(), mild_day(0), growth, watering)
+}
+
+fn moist() -> Condition { Condition.at_sowing(sample_soil()) }
+
+// Its soil can meet half of a fully rooted crop's need.
+fn dry() -> Condition { Condition { ..moist(), water: [15_000, 45_000] } }
+
+test "a crop with enough water earns all that its table says" {
+  next = day_after(100, moist(), :rainfed)
+  expect next.yield_built == 3 * percent and next.yield_kept == whole
+  expect next.flows.uptake == 5000 and next.flows.evaporation == 0
+}
+
+test "a dry day slows growth, and at flowering it does lasting harm too" {
+  flowering = day_after(100, dry(), :rainfed)
+  expect flowering.yield_built == 15 * percent / 10 and flowering.yield_kept == 975 * percent / 10
+
+  filling = day_after(200, dry(), :rainfed)
+  expect filling.yield_built == 25 * percent / 10 and filling.yield_kept == whole
+}
+
+test "a watered crop never goes short, and takes no more from its soil" {
+  next = day_after(100, dry(), :watered)
+  expect next.yield_built == 3 * percent and next.yield_kept == whole
+  expect next.water == day_after(100, dry(), :rainfed).water
+}
+
+test "missing leaves slow growth, save water and bare the soil" {
+  next = day_after(100, Condition { ..moist(), leaves: 40 * percent }, :rainfed)
+  expect next.yield_built == 12 * percent / 10
+  expect next.flows.uptake == 2000 and next.flows.evaporation == 3000
+}
+
+test "a thin stand drinks less" {
+  next = day_after(100, Condition { ..moist(), plants: 40 * percent }, :rainfed)
+  expect next.flows.uptake == 2000 and next.yield_built == 3 * percent
+}
+
+test "leaves regrow while the crop is leafing, up to a full canopy, and not later" {
+  stripped = Condition { ..moist(), leaves: 40 * percent }
+  expect day_after(50, stripped, :rainfed).leaves == 50 * percent
+  expect day_after(100, stripped, :rainfed).leaves == 40 * percent
+  expect day_after(50, Condition { ..moist(), leaves: 95 * percent }, :rainfed).leaves == whole
+}
+
+test "even a bare plant needs water to regrow" {
+  parched = Condition { ..moist(), leaves: 0, water: [10_000, 30_000] }
+  expect day_after(50, parched, :rainfed).leaves == 0
+  expect day_after(50, parched, :watered).leaves == 10 * percent
+}
