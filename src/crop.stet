@@ -1,6 +1,7 @@
 // A crop's table of stages, and how warmth moves the crop through them. Neither hail nor drought
 // changes that pace, so all of a field's twins share it.
 
+import ./hail { Charts }
 import ./units { Depth, Share, Temperature, Warmth, degree, percent, whole }
 import ./weather { Weather }
 
@@ -19,6 +20,8 @@ pub data Stage {
   regrowth: Share,
   // How much of the harvest is lost for good in a degree-day with no water at all.
   drought_harm: Share,
+  // The lasting harm from hail. It leaves out the growth that's missed while leaves are gone.
+  charts: Charts,
 } where ends_at > 0
 
 // A crop coefficient, in the units of a Share: 115 percent is 1.15 times what grass uses.

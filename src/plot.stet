@@ -1,6 +1,7 @@
 // Grows one version of a field by a day.
 
 import ./crop { Crop, Growth }
+import ./hail { Damage }
 import ./soil { Demand, Flows, Soil }
 import ./units { Depth, Share, portion, whole }
 import ./weather { Weather }
@@ -70,6 +71,15 @@ pub fn Condition.grown(
     water: day.water,
     flows: day.flows,
   }
+}
+
+// Applies a storm, whose lasting `harm` was read from the charts.
+pub fn Condition.strike(edit self, damage: Damage, harm: Share) {
+  claim if damage.is_none() and harm == 0 { self == old self }
+
+  @leaves = portion(@leaves, whole - damage.leaves)
+  @plants = portion(@plants, whole - damage.plants)
+  @yield_kept = portion(@yield_kept, whole - harm)
 }
 
 // Leaves drink for the ground that they cover, and the sun dries the rest.

@@ -55,3 +55,13 @@ test "even a bare plant needs water to regrow" {
   expect day_after(50, parched, :rainfed).leaves == 0
   expect day_after(50, parched, :watered).leaves == 10 * percent
 }
+
+test "a second storm takes its share of what the first one left" {
+  var condition = moist()
+  for _ in 0..2 {
+    condition.strike(Damage { leaves: 50 * percent, plants: 10 * percent }, 20 * percent)
+  }
+
+  expect condition
+    == Condition { ..moist(), leaves: 25 * percent, plants: 81 * percent, yield_kept: 64 * percent }
+}

@@ -1,9 +1,24 @@
 // Small tables with round numbers, so that a test's answers can be worked out by hand.
 
+import arrays
 import ./crop { Crop, Stage }
+import ./hail { Chart, Charts }
 import ./soil { Layer, Soil }
 import ./units { degree, millimeter, percent, whole }
 import ./weather { Weather }
+
+// Runs straight from no loss to this many percent.
+pub fn straight_chart(worst: Int) -> Chart {
+  Chart { losses: arrays.map([1, 2, 3, 4, 5, 6, 7, 8, 9, 10], n => n * worst * percent / 10) }
+}
+
+fn charts(leaves: Int, grain: Int) -> Charts {
+  Charts {
+    leaves: straight_chart(leaves),
+    plants: straight_chart(100),
+    grain: straight_chart(grain),
+  }
+}
 
 // Has three stages of 100 degree-days: leafing, which regrows, then flowering and filling.
 pub fn sample_crop() -> Crop {
@@ -14,6 +29,7 @@ pub fn sample_crop() -> Crop {
     root_depth: 400 * millimeter,
     regrowth: 1 * percent,
     drought_harm: 0,
+    charts: charts(leaves: 0, grain: 0),
   }
 
   flowering = Stage {
@@ -22,9 +38,17 @@ pub fn sample_crop() -> Crop {
     yield_built: 50 * percent,
     regrowth: 0,
     drought_harm: percent / 2,
+    charts: charts(leaves: 80, grain: 100),
   }
 
-  filling = Stage { ..flowering, ends_at: 300 * degree, yield_built: whole, drought_harm: 0 }
+  filling = Stage {
+    ..flowering,
+    ends_at: 300 * degree,
+    yield_built: whole,
+    drought_harm: 0,
+    charts: charts(leaves: 10, grain: 100),
+  }
+
   Crop {
     base_temperature: 10 * degree,
     top_temperature: 30 * degree,

@@ -1,0 +1,50 @@
+// What an adjuster saw after a storm, and the charts that turn it into lost yield.
+
+import ./units { Share, percent, portion, whole }
+
+// The damage from one day's hail, each as a share of what stood before it. All zero is no damage.
+pub data Damage {
+  // Leaf area that was stripped from the plants that lived.
+  leaves: Share = 0,
+  // Plants that were killed.
+  plants: Share = 0,
+  // Grain, ears or pods that were knocked off the plants that lived.
+  grain: Share = 0,
+}
+
+pub spec fn Damage.is_none(self) -> Bool { @leaves == 0 and @plants == 0 and @grain == 0 }
+
+const chart_points = 10
+const chart_step = 10 * percent
+
+// The share of the harvest that's lost for good at 10, 20, ... 100 percent damage. No damage loses
+// nothing, and the chart runs straight between its points.
+pub data Chart { losses: [Share; chart_points] }
+  where every i in 1..chart_points { losses[i - 1] <= losses[i] }
+
+// One stage's chart for each kind of damage. Losing every plant has to lose the whole harvest.
+pub data Charts { leaves: Chart, plants: Chart, grain: Chart }
+  where plants.losses[chart_points - 1] == whole
+
+pub fn Chart.loss_at(self, damage: Share) -> Share {
+  claim if damage == 0 { result == 0 }
+  claim every i in 0..chart_points {
+    if damage == (i + 1) * chart_step { result == @losses[i] }
+  }
+
+  if damage == whole { return @losses[chart_points - 1] }
+  next = damage / chart_step
+  below = if next == 0 { 0 } else { @losses[next - 1] }
+  units.between(below, @losses[next], damage % chart_step, chart_step)
+}
+
+// Returns the share of the harvest that a storm loses for good. Each kind of damage takes its share
+// of what the others left, so nothing is lost twice.
+pub fn Charts.harm(self, damage: Damage) -> Share {
+  claim if damage.is_none() { result == 0 }
+  claim if damage.plants == whole { result == whole }
+
+  after_plants = whole - @plants.loss_at(damage.plants)
+  after_grain = portion(after_plants, whole - @grain.loss_at(damage.grain))
+  whole - portion(after_grain, whole - @leaves.loss_at(damage.leaves))
+}
