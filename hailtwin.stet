@@ -3,4 +3,4 @@
 must not panic
 
 import ./src/crop
-import ./src/plot
+import ./src/season

@@ -54,6 +54,8 @@ pub fn Condition.grown(
   claim @yield_built <= result.yield_built <= @yield_built + growth.yield_gain
   claim result.yield_kept <= @yield_kept and result.plants == @plants
   claim result.leaves >= @leaves and if growth.regrowth == 0 { result.leaves == @leaves }
+  claim if result.water_supply == whole { result.yield_kept == @yield_kept }
+  claim if watering is :watered { result.water_supply == whole }
 
   day = soil.pass_day(@water, @demand(crop, weather, growth))
   supply: Share = match watering {
@@ -75,7 +77,9 @@ pub fn Condition.grown(
 
 // Applies a storm, whose lasting `harm` was read from the charts.
 pub fn Condition.strike(edit self, damage: Damage, harm: Share) {
-  claim if damage.is_none() and harm == 0 { self == old self }
+  claim if damage.is_none() and harm == 0 { identical(self, old self) }
+  claim @leaves <= old @leaves and @plants <= old @plants
+  claim @yield_kept == portion(old @yield_kept, whole - harm)
 
   @leaves = portion(@leaves, whole - damage.leaves)
   @plants = portion(@plants, whole - damage.plants)

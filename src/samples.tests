@@ -3,6 +3,7 @@
 import arrays
 import ./crop { Crop, Stage }
 import ./hail { Chart, Charts }
+import ./season { Day }
 import ./soil { Layer, Soil }
 import ./units { degree, millimeter, percent, whole }
 import ./weather { Weather }
@@ -78,4 +79,9 @@ pub fn sample_soil() -> Soil {
   }
 
   Soil { layers: [topsoil, Layer { ..topsoil, bottom: 400 * millimeter }], intake: 50 * millimeter }
+}
+
+// Returns 30 mild days, which just ripen the sample crop.
+pub fn mild_season(rain_mm: Int) -> List<Day> {
+  List.filled(30, Day { weather: mild_day(rain_mm) })
 }

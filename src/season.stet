@@ -1,0 +1,172 @@
+// Grows a field and its twins side by side, from sowing to harvest.
+
+import ./crop { Crop, Stage }
+import ./hail { Damage }
+import ./plot { Condition }
+import ./soil { Soil }
+import ./units { Share, Warmth, portion, whole }
+import ./weather { Weather }
+
+// One day of the season. Its hail strikes at its end, after its growth.
+pub data Day { weather: Weather, hail: Damage = Damage {} }
+
+// A value for the field with and without each cause of loss.
+pub data Twins<T> {
+  // The field as it was.
+  actual: T,
+  // Its undamaged twin, which has the same weather and no hail.
+  without_hail: T,
+  // With the hail, but never short of water.
+  without_drought: T,
+  without_either: T,
+}
+
+// The field and its twins at the end of a day.
+pub data DayReport {
+  // The warmth since sowing, which stops rising once the crop is ripe.
+  warmth: Warmth,
+  // An index into the crop's stages.
+  stage: Size,
+  // The share of the harvest that today's hail lost for good, by this stage's charts.
+  hail_harm: Share,
+  twins: Twins<Condition>,
+}
+
+// Returns a report for each day.
+pub fn grow(soil: Soil, crop: Crop, days: [Day]) -> List<DayReport> {
+  claim result.size == days.size
+  claim every report in result { report.is_sound(soil, crop) }
+  claim every i, report in result { report.follows(eve_of(i, result, soil), days[i], crop) }
+  claim every i, report in result {
+    if is_hail_free(days[..i + 1]) { hail_changed_nothing(report.twins) }
+  }
+
+  claim every i, report in result {
+    if is_never_short(result[..i + 1]) { drought_changed_nothing(report.twins) }
+  }
+
+  var reports = List<DayReport>(), latest = DayReport.at_sowing(soil)
+  for today, day in days {
+    invariant reports.size == today and latest == eve_of(today, reports, soil)
+    invariant latest.is_sound(soil, crop)
+    invariant if is_hail_free(days[..today]) { hail_changed_nothing(latest.twins) }
+    invariant if is_never_short(reports) { drought_changed_nothing(latest.twins) }
+    invariant every report in reports { report.is_sound(soil, crop) }
+    invariant every i, report in reports { report.follows(eve_of(i, reports, soil), days[i], crop) }
+    invariant every i, report in reports {
+      if is_hail_free(days[..i + 1]) { hail_changed_nothing(report.twins) }
+    }
+
+    invariant every i, report in reports {
+      if is_never_short(reports[..i + 1]) { drought_changed_nothing(report.twins) }
+    }
+
+    latest = latest.next(soil, crop, day)
+    reports.push(latest)
+  }
+
+  reports
+}
+
+pub fn DayReport.at_sowing(soil: Soil) -> DayReport {
+  sown = Condition.at_sowing(soil)
+  twins = Twins { actual: sown, without_hail: sown, without_drought: sown, without_either: sown }
+  DayReport { warmth: 0, stage: 0, hail_harm: 0, twins }
+}
+
+fn DayReport.next(self, soil: Soil, crop: Crop, day: Day) -> DayReport {
+  proved require @is_sound(soil, crop)
+  claim result.is_sound(soil, crop)
+  claim result.follows(self, day, crop)
+  claim if hail_changed_nothing(@twins) and day.hail.is_none() {
+    hail_changed_nothing(result.twins)
+  }
+
+  claim if drought_changed_nothing(@twins) and result.twins.actual.water_supply == whole {
+    drought_changed_nothing(result.twins)
+  }
+
+  growth = crop.growth(@warmth, day.weather)
+  var twins = Twins {
+    actual: @twins.actual.grown(soil, crop, day.weather, growth, :rainfed),
+    without_hail: @twins.without_hail.grown(soil, crop, day.weather, growth, :rainfed),
+    without_drought: @twins.without_drought.grown(soil, crop, day.weather, growth, :watered),
+    without_either: @twins.without_either.grown(soil, crop, day.weather, growth, :watered),
+  }
+
+  prove if hail_changed_nothing(@twins) { hail_changed_nothing(twins) }
+
+  hail_harm = crop.stages[growth.stage].charts.harm(day.hail)
+  twins.actual.strike(day.hail, hail_harm)
+  twins.without_drought.strike(day.hail, hail_harm)
+  DayReport { warmth: growth.warmth, stage: growth.stage, hail_harm, twins }
+}
+
+// The rest of this file gives the words that the claims use.
+
+// Returns how things stood before day `i`.
+pub spec fn eve_of(i: Int, reports: [DayReport], soil: Soil) -> DayReport {
+  if i == 0 { DayReport.at_sowing(soil) } else { reports[i - 1] }
+}
+
+pub spec fn is_hail_free(days: [Day]) -> Bool {
+  every day in days { day.hail.is_none() }
+}
+
+pub spec fn is_never_short(reports: [DayReport]) -> Bool {
+  every report in reports { report.twins.actual.water_supply == whole }
+}
+
+pub spec fn hail_changed_nothing(twins: Twins<Condition>) -> Bool {
+  twins.actual == twins.without_hail and twins.without_drought == twins.without_either
+}
+
+pub spec fn drought_changed_nothing(twins: Twins<Condition>) -> Bool {
+  twins.actual == twins.without_drought
+}
+
+// What's true of every day's report.
+pub spec fn DayReport.is_sound(self, soil: Soil, crop: Crop) -> Bool {
+  ideal = @twins.without_either
+  @warmth <= crop.ripe_at()
+    and @stage == crop.stage_at(@warmth)
+    and ideal.yield_built == crop.shape_at(@warmth).yield_built
+    and ideal.yield_kept == whole
+    and is_undamaged(ideal)
+    and is_undamaged(@twins.without_hail)
+    and (every twin in all_of(@twins) {
+      soil.holds(twin.water) and twin.yield_built <= ideal.yield_built
+    })
+}
+
+spec fn is_undamaged(twin: Condition) -> Bool { twin.leaves == whole and twin.plants == whole }
+
+spec fn all_of(twins: Twins<Condition>) -> [Condition; 4] {
+  [twins.actual, twins.without_hail, twins.without_drought, twins.without_either]
+}
+
+// How every day's report relates to the one before it.
+pub spec fn DayReport.follows(self, eve: DayReport, day: Day, crop: Crop) -> Bool {
+  stage = crop.stages[@stage]
+  @warmth == min(eve.warmth + crop.warmth_of(day.weather), crop.ripe_at())
+    and @stage >= eve.stage
+    and @hail_harm == stage.charts.harm(day.hail)
+    and is_charged(@hail_harm, @twins, eve.twins)
+    and twin_follows(@twins.actual, eve.twins.actual, day, stage)
+    and twin_follows(@twins.without_hail, eve.twins.without_hail, day, stage)
+    and twin_follows(@twins.without_drought, eve.twins.without_drought, day, stage)
+    and twin_follows(@twins.without_either, eve.twins.without_either, day, stage)
+}
+
+// Both damaged twins lose `harm` for good. The rainfed one may also lose some to drought.
+spec fn is_charged(harm: Share, twins: Twins<Condition>, eve: Twins<Condition>) -> Bool {
+  twins.without_drought.yield_kept == portion(eve.without_drought.yield_kept, whole - harm)
+    and twins.actual.yield_kept <= portion(eve.actual.yield_kept, whole - harm)
+}
+
+spec fn twin_follows(twin: Condition, eve: Condition, day: Day, stage: Stage) -> Bool {
+  twin.water.sum() + twin.flows.total() == eve.water.sum() + day.weather.rain
+    and twin.plants <= eve.plants
+    and twin.yield_kept <= eve.yield_kept
+    and (twin.leaves <= eve.leaves or stage.regrowth > 0)
+}

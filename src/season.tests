@@ -1,0 +1,61 @@
+import ./samples { mild_season, sample_crop, sample_soil }
+import ./units { degree, percent }
+
+const half_stripped = Damage { leaves: 50 * percent }
+
+fn struck_on(storm_day: Size, rain_mm: Int) -> List<DayReport> {
+  var days = mild_season(rain_mm)
+  days[storm_day].hail = half_stripped
+  grow(sample_soil(), sample_crop(), days)
+}
+
+test "the twins part on the day of the storm, and no sooner" {
+  storm_day = each(0, 14, 29)
+  for day, report in struck_on(storm_day, rain_mm: 0) {
+    twins = report.twins
+    expect (twins.actual == twins.without_hail) == (day < storm_day)
+    expect (twins.without_drought == twins.without_either) == (day < storm_day)
+  }
+}
+
+// Returns the lasting harm, in percent. The crop begins to flower at the end of day 9, and to fill
+// at the end of day 19.
+fn harm_on(storm_day: Size) -> Int {
+  struck_on(storm_day, rain_mm: 5)[storm_day].hail_harm / percent
+}
+
+test harm_on {
+  8  => 0
+  9  => 40
+  18 => 40
+  19 => 5
+  29 => 5
+}
+
+test "leaves that are stripped early grow back, and those stripped late don't" {
+  leaves = struck_on(2, rain_mm: 5).map(report => report.twins.actual.leaves / percent)
+  expect leaves[..9] == [100, 100, 50, 60, 70, 80, 90, 100, 100]
+  expect struck_on(12, rain_mm: 5)[29].twins.actual.leaves == 50 * percent
+}
+
+test "regrowth stops short when the stage that allows it ends" {
+  expect struck_on(6, rain_mm: 5)[29].twins.actual.leaves == 70 * percent
+}
+
+test "a frost holds the crop at its stage" {
+  var days = mild_season(5)
+  for edit day in days[10..] {
+    day.weather = Weather { ..day.weather, low: -9 * degree, high: 0 }
+  }
+
+  last = grow(sample_soil(), sample_crop(), days)[29]
+  expect last.stage == 1 and last.warmth == 100 * degree
+}
+
+test "hail on a ripe crop is judged at the last stage" {
+  days = mild_season(5) + mild_season(5) + [Day { ..mild_season(5)[0], hail: half_stripped }]
+  last = grow(sample_soil(), sample_crop(), days)[60]
+  expect last.stage == 2 and last.hail_harm == 5 * percent
+}
+
+test "no days give no reports" { expect grow(sample_soil(), sample_crop(), []).is_empty() }
