@@ -2,5 +2,105 @@
 
 must not panic
 
-import ./src/crop
-import ./src/season
+import ./src/crop { Crop }
+import ./src/loss { Kilograms, Losses }
+import ./src/plot { Condition }
+import ./src/season { Day, DayReport, Twins }
+import ./src/soil { Soil }
+import ./src/units { Warmth, portion, whole }
+
+const square_meters_per_hectare = 10_000
+
+// Up to a million hectares.
+pub type SquareMeters = Int where 0 <= it <= 1_000_000 * square_meters_per_hectare
+pub type KilogramsPerHectare = Int where 0 <= it <= 1_000_000
+
+// A field, or a part of one that has the same soil and damage throughout.
+pub data Field {
+  area: SquareMeters,
+  // What it yields with neither hail nor drought.
+  expected_yield: KilogramsPerHectare,
+  soil: Soil,
+}
+
+pub data Assessment {
+  // One report for each day that was given.
+  days: List<DayReport>,
+  harvests: Twins<Kilograms>,
+  losses: Losses,
+}
+
+// The days ran out when the crop had had `warmth`, and it needs `needed` to ripen.
+pub data NotRipe { warmth: Warmth, needed: Warmth }
+
+// Assesses a finished season. `days` runs from sowing to harvest, with none left out.
+export fn assess(field: Field, crop: Crop, days: [Day]) -> Assessment fails NotRipe {
+  spec so_far = assess_so_far(field, crop, days)
+
+  claim succeeds == ripens(crop, so_far.days)
+  claim if succeeds { result == so_far }
+  claim if succeeds { result.harvests.without_either == field.expected_harvest() }
+
+  assessment = assess_so_far(field, crop, days)
+  warmth = assessment.days.last()?.warmth else 0
+  if warmth < crop.ripe_at() { fail NotRipe { warmth, needed: crop.ripe_at() } }
+  assessment
+}
+
+// Assesses a season whose crop may not have ripened. Its harvests are only what has been earned by
+// the last day, so its losses aren't a forecast.
+export fn assess_so_far(field: Field, crop: Crop, days: [Day]) -> Assessment {
+  spec harvests = result.harvests
+  spec losses = result.losses
+
+  // The claims on `grow` are about these reports.
+  claim result.days == season.grow(field.soil, crop, days)
+  claim losses.hail + losses.drought + losses.shared == losses.total
+  claim harvests.actual + losses.total == harvests.without_either
+  claim harvests.actual + losses.hail == harvests.without_hail
+  claim harvests.actual + losses.drought == harvests.without_drought
+
+  // No cause is blamed that wasn't there, or for more than the field could have given.
+  claim if season.is_hail_free(days) { losses.hail == 0 and losses.shared == 0 }
+  claim if season.is_never_short(result.days) { losses.drought == 0 }
+  claim 0 <= losses.total and losses.hail <= losses.total and losses.drought <= losses.total
+  claim harvests.without_either <= field.expected_harvest()
+  claim if ripens(crop, result.days) { harvests.without_either == field.expected_harvest() }
+
+  reports = season.grow(field.soil, crop, days)
+  last = reports.last() else DayReport.at_sowing(field.soil)
+  weighed = Twins<Kilograms> {
+    actual: field.harvest(last.twins.actual),
+    without_hail: field.harvest(last.twins.without_hail),
+    without_drought: field.harvest(last.twins.without_drought),
+    without_either: field.harvest(last.twins.without_either),
+  }
+
+  proof no_twin_does_better(field, last.twins.without_either, last.twins.actual)
+  proof no_twin_does_better(field, last.twins.without_either, last.twins.without_hail)
+  proof no_twin_does_better(field, last.twins.without_either, last.twins.without_drought)
+
+  Assessment { days: reports, harvests: weighed, losses: loss.split(weighed) }
+}
+
+// Returns a twin's harvest, rounded down.
+fn Field.harvest(self, condition: Condition) -> Kilograms {
+  claim result <= @expected_harvest()
+  claim if condition.yield_built == whole and condition.yield_kept == whole {
+    result == @expected_harvest()
+  }
+
+  share = portion(condition.yield_built, condition.yield_kept)
+  Int(i128(@area * @expected_yield) * share / (square_meters_per_hectare * whole))
+}
+
+spec fn Field.expected_harvest(self) -> Int { @area * @expected_yield / square_meters_per_hectare }
+
+spec fn ripens(crop: Crop, reports: [DayReport]) -> Bool {
+  reports.last() is some(last) and last.warmth == crop.ripe_at()
+}
+
+proof fn no_twin_does_better(field: Field, ideal: Condition, twin: Condition) {
+  require ideal.yield_kept == whole and twin.yield_built <= ideal.yield_built
+  claim field.harvest(twin) <= field.harvest(ideal)
+}

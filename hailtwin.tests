@@ -1,0 +1,84 @@
+import ./src/hail { Damage }
+import ./src/samples { mild_season, sample_crop, sample_soil }
+import ./src/units { degree, percent }
+
+// One hectare that should give 10,000 kg.
+fn hectare() -> Field {
+  Field { area: 10_000, expected_yield: 10_000, soil: sample_soil() }
+}
+
+fn stormy(rain_mm: Int, storm_day: Size, damage: Damage) -> List<Day> {
+  var days = mild_season(rain_mm)
+  days[storm_day].hail = damage
+  days
+}
+
+fn losses_of(days: [Day]) -> Losses { assess(hectare(), sample_crop(), days).losses }
+
+test "a season with no trouble gives the expected yield" {
+  assessment = assess(hectare(), sample_crop(), mild_season(5))
+  expect assessment.harvests.actual == 10_000
+  expect assessment.losses == Losses { total: 0, hail: 0, drought: 0, shared: 0 }
+}
+
+test "in a wet year the whole loss is the hail's" {
+  // It has earned 35 percent by then, and half of its leaves earn half of the other 65. The chart
+  // leaves 60 percent of that 67.5.
+  days = stormy(5, 14, Damage { leaves: 50 * percent })
+  expect losses_of(days) == Losses { total: 5950, hail: 5950, drought: 0, shared: 0 }
+}
+
+test "with no hail the whole loss is the drought's" {
+  losses = losses_of(mild_season(0))
+  expect losses.total > 0 and losses.drought == losses.total
+  expect losses.hail == 0 and losses.shared == 0
+}
+
+test "hail is charged with its share of the crop that the drought left" {
+  harvests =
+    assess(hectare(), sample_crop(), stormy(0, 29, Damage { grain: 50 * percent })).harvests
+  expect harvests.without_hail < 10_000 and harvests.actual == harvests.without_hail / 2
+  expect harvests.without_drought == 5000
+}
+
+test "when hail kills every plant, what the drought would have taken anyway is shared" {
+  dry_loss = losses_of(mild_season(0)).total
+  expect losses_of(stormy(0, each(0, 14, 29), Damage { plants: whole }))
+    == Losses { total: 10_000, hail: 10_000 - dry_loss, drought: 0, shared: dry_loss }
+}
+
+test "a storm that thins a crop at no cost, before a drought, has a negative loss" {
+  var stages = sample_crop().stages
+  for i in 0..5 { stages[0].charts.plants.losses[i] = 0 }
+  days = stormy(0, 2, Damage { plants: 50 * percent })
+  losses = assess(hectare(), Crop { ..sample_crop(), stages }, days).losses
+  expect losses.hail < 0 and losses.drought == losses.total and losses.shared == -losses.hail
+}
+
+test "a season that ends a day early is refused, unless that's what was asked for" {
+  days = mild_season(5)
+  expect assess(hectare(), sample_crop(), days[..29]) fails NotRipe {
+    warmth: 29_000,
+    needed: 30_000,
+  }
+
+  expect assess_so_far(hectare(), sample_crop(), days[..29]).harvests.actual == 9500
+}
+
+test "a season with no days has earned and lost nothing" {
+  expect assess(hectare(), sample_crop(), []) fails NotRipe { warmth: 0, .. }
+  assessment = assess_so_far(hectare(), sample_crop(), [])
+  expect assessment.harvests.without_either == 0 and assessment.losses.total == 0
+}
+
+// Returns an untroubled field's harvest.
+fn harvest_of(area: SquareMeters, expected_yield: KilogramsPerHectare) -> Int {
+  assess(Field { ..hectare(), area, expected_yield }, sample_crop(), mild_season(5)).harvests.actual
+}
+
+test harvest_of {
+  0, 9000                   => 0
+  1, 9999                   => 0
+  12_345, 9876              => 12_191
+  10_000_000_000, 1_000_000 => 1_000_000_000_000
+}
