@@ -1,0 +1,38 @@
+#!/bin/sh
+# Builds the library for C, and tests it from there. It runs in the package's folder.
+set -eu
+
+work=$(mktemp -d)
+trap 'rm -rf "$work"' EXIT
+stet build --lib c hailtwin.stet -o "$work"
+
+compile() {
+  cc -O2 -Wall -Wextra -Werror -iquote "$work" "hosts/c/$1.c" "$work/libhailtwin.a" \
+    -pthread -lm -o "$work/$1"
+}
+
+compile adjust
+season=hosts/c/dry-summer.txt
+"$work/adjust" < $season > "$work/report"
+diff hosts/c/dry-summer.expected "$work/report"
+
+# Expects the season, changed by a sed command, to be refused with a message and no report.
+refuses() {
+  status=0
+  sed "$1" $season | "$work/adjust" > "$work/report" 2> "$work/message" || status=$?
+  if [ $status -ne 1 ] || [ -s "$work/report" ] || ! grep -qF "$2" "$work/message"; then
+    echo "after '$1', expected '$2', but it exited with $status and said: $(cat "$work/message")"
+    exit 1
+  fi
+}
+
+refuses '5s/.*/10 20 0/' 'line 5: expected 4 or 7 numbers'
+refuses '5s/.*/10 20 0 4 1 2 3 4/' 'line 5: expected 4 or 7 numbers'
+refuses '5s/.*/10 20 none 4/' 'line 5: expected 4 or 7 numbers'
+refuses '5s/.*/10 20 0-4/' 'line 5: expected 4 or 7 numbers'
+refuses '5s/.*/10 20 nan 4/' 'line 5: expected 4 or 7 numbers'
+refuses '5s/.*/10 20 1e30 4/' 'line 5: expected 4 or 7 numbers'
+refuses '5s/.*/-9999 20 0 4/' "isn't a valid Temperature"
+refuses '5s/.*/10 20 0 4 101 0 0/' "isn't a valid Share"
+refuses '100,$d' "the crop isn't ripe"
+refuses 'd' 'it has had 0 of 1450 degree-days'
