@@ -11,6 +11,9 @@ compile() {
     -pthread -lm -o "$work/$1"
 }
 
+compile test_library
+"$work/test_library"
+
 compile adjust
 season=hosts/c/dry-summer.txt
 "$work/adjust" < $season > "$work/report"

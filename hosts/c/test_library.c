@@ -1,0 +1,187 @@
+// Tests what only a caller in C can see: refusals, memory, threads and large inputs.
+#undef NDEBUG
+#include <assert.h>
+#include <pthread.h>
+#include <stdio.h>
+#include <stdlib.h>
+#include <string.h>
+
+#include "hailtwin.h"
+#include "maize.h"
+
+enum { season_days = 150, storm_day = 79 };
+
+// A claim whose tables can be edited. It points into itself, so it mustn't be moved.
+typedef struct {
+  hailtwin_Field field;
+  hailtwin_Crop crop;
+  hailtwin_Layer layers[COUNT(loam)];
+  hailtwin_Stage stages[COUNT(maize_stages)];
+  hailtwin_Day days[season_days];
+} Claim;
+
+// Each day gives 10 degree-days, so the storm strikes at 800, while the maize is silking.
+static void fill_claim(Claim *claim, int rain_mm) {
+  *claim = (Claim){.field = twelve_hectares, .crop = maize};
+  claim->field.soil.layers.data = memcpy(claim->layers, loam, sizeof loam);
+  claim->crop.stages.data = memcpy(claim->stages, maize_stages, sizeof maize_stages);
+  for (size_t i = 0; i < season_days; i++) {
+    claim->days[i].weather = (hailtwin_Weather){
+        .low = DEGREES(15), .high = DEGREES(25), .rain = MM(rain_mm), .evaporation = MM(4)};
+  }
+  claim->days[storm_day].hail.grain = PERCENT(25);
+}
+
+static hailtwin_AssessmentOrNotRipe assess(const Claim *claim, size_t days) {
+  return hailtwin_assess(&claim->field, &claim->crop, (hailtwin_DaySlice){claim->days, days});
+}
+
+static void test_a_wet_year(void) {
+  Claim claim;
+  fill_claim(&claim, 6);
+  hailtwin_AssessmentOrNotRipe result = assess(&claim, season_days);
+  assert(result.kind == hailtwin_AssessmentOrNotRipe_ok);
+
+  hailtwin_Losses losses = result.ok.losses;
+  assert(result.ok.harvests.actual == 99000 && result.ok.harvests.without_hail == 132000);
+  assert(losses.total == 33000 && losses.hail == 33000 && !losses.drought && !losses.shared);
+  assert(result.ok.days.size == season_days);
+  assert(strcmp(maize_stage_names[result.ok.days.data[storm_day].stage], "silking") == 0);
+  hailtwin_drop_Assessment(&result.ok);
+}
+
+static void test_an_unfinished_season(void) {
+  Claim claim;
+  fill_claim(&claim, 6);
+  hailtwin_AssessmentOrNotRipe result = assess(&claim, 90);
+  assert(result.kind == hailtwin_AssessmentOrNotRipe_failed);
+  assert(result.failed.warmth == DEGREES(900) && result.failed.needed == DEGREES(1450));
+
+  hailtwin_Assessment so_far =
+      hailtwin_assess_so_far(&claim.field, &claim.crop, (hailtwin_DaySlice){claim.days, 90});
+  assert(so_far.harvests.without_either == 63360 && so_far.losses.hail == 15840);
+  hailtwin_drop_Assessment(&so_far);
+}
+
+#define REFUSES(edit, type)                                                         \
+  do {                                                                              \
+    Claim claim;                                                                    \
+    fill_claim(&claim, 6);                                                          \
+    claim.edit;                                                                     \
+    hailtwin_Heap heap = {0};                                                       \
+    assert(hailtwin_TRY(&heap, assess(&claim, season_days)) == hailtwin_PANICKED);  \
+    assert(strstr(hailtwin_stopped(), "isn't a valid " type) != NULL);              \
+  } while (0)
+
+static void test_bad_data(void) {
+  REFUSES(field.area = -1, "SquareMeters");
+  REFUSES(field.expected_yield = INT64_MAX, "KilogramsPerHectare");
+  REFUSES(field.soil.layers.size = 0, "Soil");
+  REFUSES(layers[1].bottom = claim.layers[0].bottom, "Soil");
+  REFUSES(layers[2].wilting_point = PERCENT(30), "Layer");
+  REFUSES(crop.top_temperature = DEGREES(10), "Crop");
+  REFUSES(crop.stages.size = 0, "Crop");
+  REFUSES(stages[2].ends_at = DEGREES(500), "Crop");
+  REFUSES(stages[2].yield_built = PERCENT(11), "Crop");
+  REFUSES(stages[5].yield_built = PERCENT(99), "Crop");
+  REFUSES(stages[3].charts.leaves.losses.data[9] = 0, "Chart ");
+  REFUSES(stages[0].charts.plants.losses.data[9] = PERCENT(99), "Charts");
+  REFUSES(days[season_days - 1].weather.low = DEGREES(26), "Weather");
+  REFUSES(days[0].weather.rain = -1, "DailyWater");
+  REFUSES(days[storm_day].hail.leaves = hailtwin_whole + 1, "Share");
+}
+
+static void test_memory(void) {
+  Claim claim;
+  fill_claim(&claim, 1);
+  hailtwin_Heap small = {.limit = 10000};
+  assert(hailtwin_TRY(&small, assess(&claim, season_days)) == hailtwin_OUT_OF_MEMORY);
+
+  hailtwin_Heap heap = {0};
+  hailtwin_AssessmentOrNotRipe result;
+  assert(hailtwin_TRY(&heap, result = assess(&claim, season_days)) == hailtwin_RETURNED);
+  assert(heap.size > 0);
+  hailtwin_free_heap(&heap);
+  assert(heap.size == 0);
+}
+
+static hailtwin_Losses losses_of(const Claim *claim) {
+  hailtwin_AssessmentOrNotRipe result = assess(claim, season_days);
+  assert(result.kind == hailtwin_AssessmentOrNotRipe_ok);
+  hailtwin_Losses losses = result.ok.losses;
+  hailtwin_drop_Assessment(&result.ok);
+  return losses;
+}
+
+static Claim shared_claim;
+
+static void *assess_repeatedly(void *expected) {
+  for (int i = 0; i < 200; i++) {
+    hailtwin_Losses losses = losses_of(&shared_claim);
+    assert(memcmp(&losses, expected, sizeof losses) == 0);
+  }
+  return NULL;
+}
+
+static void test_threads_share_tables(void) {
+  fill_claim(&shared_claim, 1);
+  hailtwin_Losses expected = losses_of(&shared_claim);
+  assert(expected.hail > 0 && expected.drought > 0 && expected.shared > 0);
+
+  pthread_t threads[4];
+  for (size_t i = 0; i < COUNT(threads); i++) {
+    assert(pthread_create(&threads[i], NULL, assess_repeatedly, &expected) == 0);
+  }
+  for (size_t i = 0; i < COUNT(threads); i++) assert(pthread_join(threads[i], NULL) == 0);
+}
+
+// A century of the most extreme days, on the largest field, with 100 meters of soil in 100 layers.
+static void test_the_largest_claim(void) {
+  enum { day_count = 36500, layer_count = 100, stage_count = 1000 };
+  static hailtwin_Day days[day_count];
+  static hailtwin_Layer layers[layer_count];
+  static hailtwin_Stage stages[stage_count];
+
+  for (size_t i = 0; i < day_count; i++) {
+    days[i].weather = (hailtwin_Weather){.low = DEGREES(-90), .high = DEGREES(70),
+                                         .rain = i % 3 ? 0 : MM(10000), .evaporation = MM(10000)};
+    days[i].hail = (hailtwin_Damage){.leaves = PERCENT(1), .plants = 100, .grain = 100};
+  }
+  for (size_t i = 0; i < layer_count; i++) {
+    layers[i] = (hailtwin_Layer){
+        .bottom = MM(1000 * (i + 1)), .field_capacity = PERCENT(90), .moisture = hailtwin_whole};
+  }
+  for (size_t i = 0; i < stage_count; i++) {
+    stages[i] = maize_stages[0];
+    stages[i].ends_at = DEGREES(100 * (i + 1));
+    stages[i].yield_built = hailtwin_whole / stage_count * (i + 1);
+    stages[i].cover = hailtwin_whole;
+    stages[i].root_depth = MM(100000);
+  }
+
+  hailtwin_Field field = {.area = 10000000000, .expected_yield = 1000000,
+                          .soil = {.layers = {layers, layer_count, 0}, .intake = MM(10000)}};
+  hailtwin_Crop crop = maize;
+  crop.thirst = PERCENT(200);
+  crop.stages = (hailtwin_StageList){stages, stage_count, 0};
+
+  hailtwin_AssessmentOrNotRipe result =
+      hailtwin_assess(&field, &crop, (hailtwin_DaySlice){days, day_count});
+  assert(result.kind == hailtwin_AssessmentOrNotRipe_ok && result.ok.days.size == day_count);
+
+  hailtwin_Losses losses = result.ok.losses;
+  assert(result.ok.harvests.without_either == 1000000000000);
+  assert(losses.hail > 0 && losses.drought > 0);
+  assert(losses.hail + losses.drought + losses.shared == losses.total);
+  hailtwin_drop_Assessment(&result.ok);
+}
+
+int main(void) {
+  test_a_wet_year();
+  test_an_unfinished_season();
+  test_bad_data();
+  test_memory();
+  test_threads_share_tables();
+  test_the_largest_claim();
+  puts("the library's tests in C passed");
+}
