@@ -92,7 +92,7 @@ fn Condition.demand(self, crop: Crop, weather: Weather, growth: Growth) -> Deman
   Demand {
     rain: weather.rain,
     evaporation: portion(weather.evaporation, whole - cover),
-    uptake: portion(weather.evaporation, cover) * growth.thirst / whole,
+    uptake: (portion(weather.evaporation, cover) * growth.thirst + whole / 2) / whole,
     root_depth: growth.root_depth,
     easy_water: crop.easy_water,
   }

@@ -26,13 +26,14 @@ pub type Warmth = Int where 0 <= it <= 100_000 * degree
 // Micrometers of soil or of water, up to 100 meters.
 pub type Depth = Int where 0 <= it <= 100_000 * millimeter
 
-// Returns a share of a Share or of a Depth, rounded down.
+// Returns a share of a Share or of a Depth, to the nearest unit. Always rounding down would leave
+// the soil a little too wet each day, which adds up over a season.
 pub fn portion(amount: Int, share: Share) -> Int {
   proved require 0 <= amount <= whole
   claim 0 <= result <= amount and result <= share
   claim if share == whole { result == amount }
 
-  amount * share / whole
+  (amount * share + whole / 2) / whole
 }
 
 // Returns the point that's `done` out of `length` along the line from `start` to `end`, rounded

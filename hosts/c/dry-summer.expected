@@ -6,7 +6,7 @@ day stage      | leaves    soil supply | leaves    soil supply
  40 leafing    |   100%  361 mm   100% |   100%  361 mm   100%
  50 leafing    |   100%  334 mm   100% |   100%  334 mm   100%
  60 stretching |   100%  286 mm   100% |   100%  286 mm   100%
- 70 stretching |   100%  237 mm    79% |   100%  237 mm    79%
+ 70 stretching |   100%  237 mm    78% |   100%  237 mm    78%
  76 silking    |    45%  237 mm    80% |   100%  237 mm    80%  hail: 23.4% lost for good
  80 silking    |    45%  228 mm    68% |   100%  228 mm    71%
  90 filling    |    45%  206 mm    42% |   100%  203 mm    39%
@@ -17,11 +17,11 @@ day stage      | leaves    soil supply | leaves    soil supply
 140 denting    |    45%  228 mm    65% |   100%  217 mm    54%
 143 denting    |    45%  229 mm    67% |   100%  219 mm    55%
 
-Harvest                        43017 kg
-  without the hail             77496 kg
+Harvest                        42992 kg
+  without the hail             77452 kg
   without the dry weather      66573 kg
   without either              132000 kg
-Loss                           88983 kg
-  to hail                      34479 kg
-  to dry weather               23556 kg
-  shared                       30948 kg
+Loss                           89008 kg
+  to hail                      34460 kg
+  to dry weather               23581 kg
+  shared                       30967 kg
