@@ -5,12 +5,13 @@ import ./season { Twins }
 // A harvest, in whole kilograms.
 pub type Kilograms = Int where 0 <= it <= 1_000_000_000_000
 
-// Whole kilograms that were lost. `hail`, `drought` and `shared` add up to `total`, and any of
-// those three can be negative.
+// Whole kilograms that were lost. `hail`, `drought` and `shared` add up to `total`, and `hail`
+// and `shared` can be negative.
 pub data Losses {
   // What the field would have gained with neither hail nor drought.
   total: Int,
-  // What it would have gained without the hail, in the same weather.
+  // What it would have gained without the hail, in the same weather. It's negative if the storm
+  // saved more water than it did harm.
   hail: Int,
   // What it would have gained with enough water, after the same hail.
   drought: Int,

@@ -1,0 +1,59 @@
+// What a farmer or an insurer would object to, tried by assessing one field in two ways.
+
+import /hailtwin { Assessment }
+import /src/hail { Damage }
+import /src/season { Day }
+import /src/units { whole }
+import ./cases { Case, draw_case }
+
+fn assessed(case: Case, days: [Day]) -> Assessment {
+  hailtwin.assess_so_far(case.field, case.crop, days)
+}
+
+test "the undamaged twin is the field that a season without hail would have grown" (seed: u64) {
+  case = draw_case(seed)
+  stormy = assessed(case, case.days)
+  calm = assessed(case, case.days.map(day => Day { weather: day.weather }))
+
+  expect stormy.harvests.without_hail == calm.harvests.actual
+  expect stormy.days.map(day => day.twins.without_hail) == calm.days.map(day => day.twins.actual)
+}
+
+test "later weather and storms never change what an earlier day reported" (seed: u64, cut: u8) {
+  case = draw_case(seed)
+  known = Int(cut) % case.days.size
+  expect assessed(case, case.days[..known]).days == assessed(case, case.days).days[..known]
+}
+
+test "with enough water, one more storm never raises the harvest" (
+  seed: u64,
+  at: u8,
+  hail: Damage,
+) {
+  case = draw_case(seed)
+  storm_day = Int(at) % case.days.size
+  var days = copy case.days
+  days[storm_day].hail = Damage {}
+  before = assessed(case, days).harvests.without_drought
+
+  days[storm_day].hail = hail
+  expect assessed(case, days).harvests.without_drought <= before
+}
+
+test "dead plants give nothing, and hail is charged with all that the twin gave" (
+  seed: u64,
+  at: u8,
+) {
+  case = draw_case(seed)
+  var days = copy case.days
+  days[Int(at) % days.size].hail.plants = whole
+
+  assessment = assessed(case, days)
+  expect assessment.harvests.actual == 0
+  expect assessment.losses.hail == assessment.harvests.without_hail
+}
+
+// These days aren't believable: they reach the ends of every range.
+test "drought never earns a gain, in any weather" (seed: u64, days: List<Day>) {
+  expect assessed(draw_case(seed), days).losses.drought >= 0
+}
