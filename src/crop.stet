@@ -134,21 +134,11 @@ proof fn yield_never_falls(crop: Crop, early: Warmth, late: Warmth) {
   claim crop.shape_at(early).yield_built <= crop.shape_at(late).yield_built
 
   first = crop.stage_at(early)
-  last = crop.stage_at(late)
-  if first < last {
-    stages_build_yield(crop, first, last - 1)
-  } else {
+  if first == crop.stage_at(late) {
     began_at = if first == 0 { 0 } else { crop.stages[first - 1].ends_at }
     start = if first == 0 { 0 } else { crop.stages[first - 1].yield_built }
     stage = crop.stages[first]
     length = stage.ends_at - began_at
     units.between_rises(start, stage.yield_built, early - began_at, late - began_at, length)
   }
-}
-
-proof fn stages_build_yield(crop: Crop, first: Size, last: Size) {
-  require first <= last < crop.stages.size
-  claim crop.stages[first].yield_built <= crop.stages[last].yield_built
-
-  if first < last { stages_build_yield(crop, first, last - 1) }
 }

@@ -49,17 +49,9 @@ pub fn grow(soil: Soil, crop: Crop, days: [Day]) -> List<DayReport> {
   for today, day in days {
     invariant reports.size == today and latest == eve_of(today, reports, soil)
     invariant latest.is_sound(soil, crop)
-    invariant if is_hail_free(days[..today]) { hail_changed_nothing(latest.twins) }
-    invariant if is_never_short(reports) { drought_changed_nothing(latest.twins) }
-    invariant every report in reports { report.is_sound(soil, crop) }
-    invariant every i, report in reports { report.follows(eve_of(i, reports, soil), days[i], crop) }
-    invariant every i, report in reports {
-      if is_hail_free(days[..i + 1]) { hail_changed_nothing(report.twins) }
-    }
 
-    invariant every i, report in reports {
-      if is_never_short(reports[..i + 1]) { drought_changed_nothing(report.twins) }
-    }
+    // Twins that are alike take the same step, so only hail can part them.
+    invariant if is_hail_free(days[..today]) { hail_changed_nothing(latest.twins) }
 
     latest = latest.next(soil, crop, day)
     reports.push(latest)

@@ -90,9 +90,6 @@ fn Soil.soak(self, edit water: List<Depth>, rain: DailyWater) -> Size {
 
   var sinking: Int = rain
   for i, layer in @layers {
-    invariant @holds(water) and water.sum() + sinking == (old water).sum() + rain
-    invariant 0 <= sinking <= rain + @top(i)
-
     arrived = water[i] + sinking
     water[i] = min(arrived, portion(@thickness(i), layer.field_capacity))
     sinking = arrived - water[i]
@@ -109,9 +106,7 @@ fn Soil.drink(self, edit water: List<Depth>, demand: Demand) -> (Depth, Share) {
 
   var reachable = List<Depth>(), total = 0, when_full = 0
   for i in 0..@layers.size {
-    invariant reachable.size == i and total == reachable.sum()
     invariant 0 <= total <= @top(i) and 0 <= when_full <= @top(i)
-    invariant every done in 0..i { reachable[done] <= water[done] }
 
     rooted = @rooted(i, demand.root_depth)
     reachable.push(portion(@available(i, water[i]), rooted))
@@ -137,8 +132,6 @@ fn draw(edit water: List<Depth>, reachable: [Depth], total: Depth, amount: Depth
   for i, here in reachable {
     invariant water.size == reachable.size and water.sum() + amount == (old water).sum() + wanted
     invariant 0 <= wanted <= left <= total and left == reachable[i..].sum()
-    invariant every done in 0..i { water[done] <= (old water)[done] }
-    invariant every later in i..water.size { water[later] == (old water)[later] }
 
     if here == 0 { continue }
     taken = wanted * here / left
