@@ -1,10 +1,10 @@
-import arrays
 import ./samples { straight_chart }
 
 // Returns the loss in tenths of a percent, from a chart that curves upward.
 fn curved_loss(damage_percent: Int) -> Int {
-  chart = Chart { losses: arrays.map([2, 4, 8, 14, 22, 32, 44, 58, 74, 92], n => n * percent) }
-  chart.loss_at(damage_percent * percent) * 10 / percent
+  var losses: [Share; 10] = [2, 4, 8, 14, 22, 32, 44, 58, 74, 92]
+  for edit loss in losses { loss *= percent }
+  Chart { losses }.loss_at(damage_percent * percent) * 10 / percent
 }
 
 test curved_loss {

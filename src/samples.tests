@@ -1,16 +1,17 @@
 // Small tables with round numbers, so that a test's answers can be worked out by hand.
 
-import arrays
 import ./crop { Crop, Stage }
 import ./hail { Chart, Charts }
 import ./season { Day }
 import ./soil { Layer, Soil }
-import ./units { degree, millimeter, percent, whole }
+import ./units { Share, degree, millimeter, percent, whole }
 import ./weather { Weather }
 
 // Runs straight from no loss to this many percent.
 pub fn straight_chart(worst: Int) -> Chart {
-  Chart { losses: arrays.map([1, 2, 3, 4, 5, 6, 7, 8, 9, 10], n => n * worst * percent / 10) }
+  var losses: [Share; 10] = [0; 10]
+  for i in 0..10 { losses[i] = (i + 1) * worst * percent / 10 }
+  Chart { losses }
 }
 
 fn charts(leaves: Int, grain: Int) -> Charts {
