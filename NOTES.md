@@ -21,3 +21,19 @@
 5. Hail isn't blamed if there was none, and dry weather isn't blamed if the crop never went short.
 6. Leaves only grow back at a stage that allows it, and dead plants stay dead.
 7. No water appears in the soil, or vanishes from it, without being reported.
+
+## Other rules
+- Neither hail nor drought changes the pace of the stages, so all four twins share a stage.
+- A day's degree-days are the mean of its low and its high, each held between the crop's base and
+  top temperatures, less the base.
+- A day that crosses into a new stage takes that stage's rates of regrowth and drought harm.
+- A ripe crop stops growing and drinking. Hail still harms it, by the last stage's charts.
+- Damage is a share of what stood before that storm. Two storms on one day are given as one.
+- Plants, grain and leaves each take their chart's share of the harvest that the others left.
+- Killed plants cost yield only through their chart, but the thinner stand drinks less.
+- Regrowth slows in step with the water supply.
+- A watered twin is given just what it lacks, straight to its roots. That water isn't in its soil or
+  its flows.
+- Water above field capacity drains the same day. Waterlogging, frost and heat do no harm.
+- Each harvest is rounded down to a kilogram before the losses are worked out.
+- A field has one soil and one damage figure a day. Assess unevenly hit parts separately.
