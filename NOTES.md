@@ -25,7 +25,7 @@
 ## Other rules
 - Neither hail nor drought changes the pace of the stages, so all four twins share a stage.
 - A day's degree-days are the mean of its low and its high, each held between the crop's base and
-  top temperatures, less the base.
+  top temperatures, less the base. They're rounded down to a hundredth each day.
 - A day that crosses into a new stage takes that stage's rates of regrowth and drought harm.
 - A ripe crop stops growing and drinking. Hail still harms it, by the last stage's charts.
 - Damage is a share of what stood before that storm. Two storms on one day are given as one.

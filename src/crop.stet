@@ -59,11 +59,20 @@ pub data Growth {
 
 pub fn Crop.ripe_at(self) -> Warmth { @stages[@stages.size - 1].ends_at }
 
-// Returns a day's growing degree-days.
+// Returns a day's growing degree-days, rounded down, so that no stage is reached before its warmth.
 pub fn Crop.warmth_of(self, weather: Weather) -> Warmth {
+  spec twice_the_mean = @useful_degrees(weather.low) + @useful_degrees(weather.high)
+
+  claim 2 * result <= twice_the_mean < 2 * (result + 1)
+
   low = weather.low.clamp(@base_temperature, @top_temperature)
   high = weather.high.clamp(@base_temperature, @top_temperature)
   (low + high - 2 * @base_temperature) / 2
+}
+
+// Returns how far a temperature is above the crop's base, counting nothing beyond its top.
+spec fn Crop.useful_degrees(self, temperature: Temperature) -> Int {
+  max(min(temperature, @top_temperature) - @base_temperature, 0)
 }
 
 // Returns the index of the stage that this much warmth reaches. A ripe crop stays in its last.

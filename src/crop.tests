@@ -14,6 +14,19 @@ test degree_days {
   35, 45  => 20
 }
 
+// The same, in hundredths.
+fn hundredths(low: Temperature, high: Temperature) -> Warmth {
+  sample_crop().warmth_of(Weather { ..mild_day(0), low, high })
+}
+
+test hundredths {
+  1000, 1001 => 0
+  1000, 1002 => 1
+  1499, 2500 => 999
+  -501, 1003 => 1
+  2999, 3001 => 1999
+}
+
 test "a stage begins exactly where the one before it ends, and the last never ends" {
   stages = [0, 9999, 10_000, 19_999, 20_000, 30_000].map(warmth => sample_crop().stage_at(warmth))
   expect stages == [0, 0, 1, 1, 2, 2]

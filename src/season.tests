@@ -32,6 +32,17 @@ test harm_on {
   29 => 5
 }
 
+test "a storm that comes half a hundredth of a degree-day before flowering isn't judged at it" {
+  var days = mild_season(5)
+  days[9] = Day {
+    weather: Weather { ..days[9].weather, low: 15 * degree - 1 },
+    hail: half_stripped,
+  }
+
+  report = grow(sample_soil(), sample_crop(), days)[9]
+  expect report.warmth == 100 * degree - 1 and report.stage == 0 and report.hail_harm == 0
+}
+
 test "leaves that are stripped early grow back, and those stripped late don't" {
   leaves = struck_on(2, rain_mm: 5).map(report => report.twins.actual.leaves / percent)
   expect leaves[..9] == [100, 100, 50, 60, 70, 80, 90, 100, 100]

@@ -11,6 +11,7 @@ import /src/weather { Weather }
 
 pub data Case { field: Field, crop: Crop, days: List<Day> }
 
+// Some tests keep a seed that once failed, so don't change what a seed draws here.
 pub fn draw_case(seed: u64) -> Case {
   var rng = random.new(seed), days = List<Day>()
   rainy_days = rng.between(0, 40)
@@ -23,6 +24,17 @@ pub fn draw_case(seed: u64) -> Case {
   }
 
   Case { field, crop: draw_crop(edit rng), days }
+}
+
+// The same, with temperatures that aren't whole degrees.
+pub fn draw_uneven_case(seed: u64) -> Case {
+  var case = draw_case(seed), rng = random.new(~seed)
+  for edit day in case.days {
+    low = day.weather.low - rng.below(degree)
+    day.weather = Weather { ..day.weather, low, high: day.weather.high + rng.below(degree) }
+  }
+
+  case
 }
 
 fn draw_share(edit rng: Rng, low_percent: Int, high_percent: Int) -> Int {

@@ -6,7 +6,7 @@ import /src/crop { Crop }
 import /src/hail { Chart }
 import /src/plot { Condition }
 import /src/soil { Soil }
-import ./cases { Case, draw_case }
+import ./cases { Case, draw_case, draw_uneven_case }
 
 // Shares are fractions here, water is in millimeters and warmth is in degree-days.
 data Plain {
@@ -70,11 +70,14 @@ fn plain_season(case: Case, has_hail: Bool, has_drought: Bool) -> List<Plain> {
   var now = Plain { water: buckets.map(bucket => bucket.at_sowing) }, history = List<Plain>()
   for day in case.days {
     before = now.warmth
+    var mean = 0.0
     for temperature in [day.weather.low, day.weather.high] {
       above = min(temperature, crop.top_temperature) - crop.base_temperature
-      if above > 0 { now.warmth = min(now.warmth + degrees(above) / 2.0, ripe) }
+      if above > 0 { mean += F64(above) / 2.0 }
     }
 
+    // Only whole hundredths count.
+    now.warmth = min(((before * 100.0).round() + mean.floor()) / 100.0, ripe)
     while now.stage + 1 < yields.size and now.warmth >= yields[now.stage].0 { now.stage += 1 }
     stage = crop.stages[now.stage]
 
@@ -183,7 +186,10 @@ fn expect_agreement(case: Case) {
   }
 }
 
-test "the library agrees with the plain version" (seed: u64) { expect_agreement(draw_case(seed)) }
+test "the library agrees with the plain version" (seed: u64) {
+  expect_agreement(draw_case(seed))
+  expect_agreement(draw_uneven_case(seed))
+}
 
 // This season regrows its leaves in a long drought, and drifted when water was rounded down.
 test "rounding doesn't drift over a dry season" {
