@@ -7,7 +7,7 @@ import ./src/loss { Kilograms, Losses }
 import ./src/plot { Condition }
 import ./src/season { Day, DayReport, Twins }
 import ./src/soil { Soil }
-import ./src/units { Warmth, portion, whole }
+import ./src/units { Warmth, whole }
 
 const square_meters_per_hectare = 10_000
 
@@ -52,9 +52,17 @@ export fn assess(field: Field, crop: Crop, days: [Day]) -> Assessment fails NotR
 export fn assess_so_far(field: Field, crop: Crop, days: [Day]) -> Assessment {
   spec harvests = result.harvests
   spec losses = result.losses
+  spec at_end = season.eve_of(result.days.size, result.days, field.soil).twins
 
   // The claims on `grow` are about these reports.
   claim result.days == season.grow(field.soil, crop, days)
+
+  // Each harvest is its own twin's, as that twin stood on the last day.
+  claim field.yields(at_end.actual, harvests.actual)
+  claim field.yields(at_end.without_hail, harvests.without_hail)
+  claim field.yields(at_end.without_drought, harvests.without_drought)
+  claim field.yields(at_end.without_either, harvests.without_either)
+
   claim losses.hail + losses.drought + losses.shared == losses.total
   claim harvests.actual + losses.total == harvests.without_either
   claim harvests.actual + losses.hail == harvests.without_hail
@@ -85,16 +93,25 @@ export fn assess_so_far(field: Field, crop: Crop, days: [Day]) -> Assessment {
 
 // Returns a twin's harvest, rounded down.
 fn Field.harvest(self, condition: Condition) -> Kilograms {
+  claim @yields(condition, result)
   claim result <= @expected_harvest()
   claim if condition.yield_built == whole and condition.yield_kept == whole {
     result == @expected_harvest()
   }
 
-  share = portion(condition.yield_built, condition.yield_kept)
-  Int(i128(@area * @expected_yield) * share / (square_meters_per_hectare * whole))
+  exact = i128(@area * @expected_yield) * (condition.yield_built * condition.yield_kept)
+  Int(exact / (i128(square_meters_per_hectare) * whole * whole))
 }
 
 spec fn Field.expected_harvest(self) -> Int { @area * @expected_yield / square_meters_per_hectare }
+
+// Says that `kilograms` is the expected yield of the whole area, times the share that was earned,
+// times the share that escaped lasting harm, with only the last fraction of a kilogram dropped.
+spec fn Field.yields(self, twin: Condition, kilograms: Int) -> Bool {
+  one_kilogram = square_meters_per_hectare * whole * whole
+  exact = @area * @expected_yield * twin.yield_built * twin.yield_kept
+  kilograms * one_kilogram <= exact < (kilograms + 1) * one_kilogram
+}
 
 spec fn ripens(crop: Crop, reports: [DayReport]) -> Bool {
   reports.last() is some(last) and last.warmth == crop.ripe_at()
