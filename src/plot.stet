@@ -78,12 +78,23 @@ pub fn Condition.grown(
 // Applies a storm, whose lasting `harm` was read from the charts.
 pub fn Condition.strike(edit self, damage: Damage, harm: Share) {
   claim if damage.is_none() and harm == 0 { identical(self, old self) }
+  claim self == (old self).struck(damage, harm)
   claim @leaves <= old @leaves and @plants <= old @plants
   claim @yield_kept == portion(old @yield_kept, whole - harm)
 
   @leaves = portion(@leaves, whole - damage.leaves)
   @plants = portion(@plants, whole - damage.plants)
   @yield_kept = portion(@yield_kept, whole - harm)
+}
+
+// A storm takes its share of the leaves, the plants and the harvest, and changes nothing else.
+pub spec fn Condition.struck(self, damage: Damage, harm: Share) -> Condition {
+  Condition {
+    ..self,
+    leaves: portion(@leaves, whole - damage.leaves),
+    plants: portion(@plants, whole - damage.plants),
+    yield_kept: portion(@yield_kept, whole - harm),
+  }
 }
 
 // Leaves drink for the ground that they cover, and the sun dries the rest.

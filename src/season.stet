@@ -38,6 +38,10 @@ pub fn grow(soil: Soil, crop: Crop, days: [Day]) -> List<DayReport> {
   claim every report in result { report.is_sound(soil, crop) }
   claim every i, report in result { report.follows(eve_of(i, result, soil), days[i], crop) }
   claim every i, report in result {
+    report.is_grown_from(eve_of(i, result, soil), days[i], soil, crop)
+  }
+
+  claim every i, report in result {
     if is_hail_free(days[..i + 1]) { hail_changed_nothing(report.twins) }
   }
 
@@ -70,6 +74,7 @@ fn DayReport.next(self, soil: Soil, crop: Crop, day: Day) -> DayReport {
   proved require @is_sound(soil, crop)
   claim result.is_sound(soil, crop)
   claim result.follows(self, day, crop)
+  claim result.is_grown_from(self, day, soil, crop)
   claim if hail_changed_nothing(@twins) and day.hail.is_none() {
     hail_changed_nothing(result.twins)
   }
@@ -161,4 +166,24 @@ spec fn twin_follows(twin: Condition, eve: Condition, day: Day, stage: Stage) ->
     and twin.plants <= eve.plants
     and twin.yield_kept <= eve.yield_kept
     and (twin.leaves <= eve.leaves or stage.regrowth > 0)
+}
+
+// Each twin is grown from its own eve by the same rules, so it can only differ from the others in
+// its watering and in whether the storm strikes it.
+pub spec fn DayReport.is_grown_from(
+  self,
+  eve: DayReport,
+  day: Day,
+  soil: Soil,
+  crop: Crop,
+) -> Bool {
+  growth = crop.growth(eve.warmth, day.weather)
+  actual = eve.twins.actual.grown(soil, crop, day.weather, growth, :rainfed)
+  watered = eve.twins.without_drought.grown(soil, crop, day.weather, growth, :watered)
+  @twins.actual == actual.struck(day.hail, @hail_harm)
+    and @twins.without_drought == watered.struck(day.hail, @hail_harm)
+    and @twins.without_hail
+      == eve.twins.without_hail.grown(soil, crop, day.weather, growth, :rainfed)
+    and @twins.without_either
+      == eve.twins.without_either.grown(soil, crop, day.weather, growth, :watered)
 }
