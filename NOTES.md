@@ -11,6 +11,10 @@
 - **What do the insurer's loss charts include?** They're taken to hold only the lasting harm. The
   growth that's missed while leaves are gone is simulated, so a chart that includes it counts it
   twice.
+- **Can a crop that needs no water be short of it?** Here it can't, however dry its soil. So a day
+  whose evaporation is 0 is never charged to dry weather, and a caller mustn't give 0 for a missing
+  reading. But plants that hail has stripped bare are taken to need water still. Otherwise losing
+  every leaf would spare them the drought, and leave more harvest than losing nearly all.
 
 ## Rules that must always hold
 1. My field and its undamaged twin are the same in every way until the day that hail damages it.
@@ -31,6 +35,9 @@
 - Damage is a share of what stood before that storm. Two storms on one day are given as one.
 - Plants, grain and leaves each take their chart's share of the harvest that the others left.
 - Killed plants cost yield only through their chart, but the thinner stand drinks less.
+- A crop needs no water on a day with no evaporation, or if it's ripe or dead, or its table gives it
+  no cover or no thirst. Otherwise it needs at least a micrometer, even with no leaves.
+- A crop that's short gets at least a micrometer less than it needs.
 - Regrowth slows in step with the water supply.
 - A watered twin is given just what it lacks, straight to its roots. That water isn't in its soil or
   its flows.

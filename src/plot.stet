@@ -2,7 +2,7 @@
 
 import ./crop { Crop, Growth }
 import ./hail { Damage }
-import ./soil { Demand, Flows, Soil }
+import ./soil { Demand, Flows, Soil, is_supply }
 import ./units { Depth, Share, portion, whole }
 import ./weather { Weather }
 
@@ -17,7 +17,7 @@ pub data Condition {
   yield_built: Share,
   // How much of its harvest has escaped lasting harm.
   yield_kept: Share,
-  // How much of the water that it needed today it got.
+  // How much of the water that it needed today it got. It's whole if it needed none.
   water_supply: Share,
   // The water in each layer of its soil.
   water: List<Depth>,
@@ -56,6 +56,9 @@ pub fn Condition.grown(
   claim result.leaves >= @leaves and if growth.regrowth == 0 { result.leaves == @leaves }
   claim if result.water_supply == whole { result.yield_kept == @yield_kept }
   claim if watering is :watered { result.water_supply == whole }
+  claim if watering is :rainfed {
+    is_supply(result.water_supply, result.flows.uptake, @need(weather, growth))
+  }
 
   day = soil.pass_day(@water, @demand(crop, weather, growth))
   supply: Share = match watering {
@@ -97,14 +100,30 @@ pub spec fn Condition.struck(self, damage: Damage, harm: Share) -> Condition {
   }
 }
 
+// Returns the water that the crop would drink today if it could. Bare plants still need a trace, or
+// a storm that took every leaf would let them regrow in dry soil, and spare them a drought's harm.
+pub fn Condition.need(self, weather: Weather, growth: Growth) -> Depth {
+  claim (result == 0)
+    == (weather.evaporation == 0 or growth.thirst == 0 or growth.cover == 0 or @plants == 0)
+
+  if weather.evaporation == 0 or growth.thirst == 0 or growth.cover == 0 or @plants == 0 {
+    return 0
+  }
+
+  max((portion(weather.evaporation, @cover(growth)) * growth.thirst + whole / 2) / whole, 1)
+}
+
 // Leaves drink for the ground that they cover, and the sun dries the rest.
 fn Condition.demand(self, crop: Crop, weather: Weather, growth: Growth) -> Demand {
-  cover = portion(portion(growth.cover, @leaves), @plants)
   Demand {
     rain: weather.rain,
-    evaporation: portion(weather.evaporation, whole - cover),
-    uptake: (portion(weather.evaporation, cover) * growth.thirst + whole / 2) / whole,
+    evaporation: portion(weather.evaporation, whole - @cover(growth)),
+    uptake: @need(weather, growth),
     root_depth: growth.root_depth,
     easy_water: crop.easy_water,
   }
+}
+
+fn Condition.cover(self, growth: Growth) -> Share {
+  portion(portion(growth.cover, @leaves), @plants)
 }

@@ -56,6 +56,21 @@ test "even a bare plant needs water to regrow" {
   expect day_after(50, parched, :watered).leaves == 10 * percent
 }
 
+test "losing its last leaves doesn't spare a plant from drought" {
+  bare = day_after(100, Condition { ..dry(), leaves: 0, water: [10_000, 50_000] }, :rainfed)
+  expect bare.water_supply == 50 * percent and bare.yield_kept == 975 * percent / 10
+}
+
+test "a ripe crop, a dead one and one that hasn't come up are never short" {
+  expect day_after(300, dry(), :rainfed).water_supply == whole
+  expect day_after(100, Condition { ..dry(), plants: 0 }, :rainfed).water_supply == whole
+
+  frost = Weather { ..mild_day(0), low: -5 * degree, high: 0 }
+  unsprouted = sample_crop().growth(0, frost)
+  expect dry().grown(sample_soil(), sample_crop(), frost, unsprouted, :rainfed).water_supply
+    == whole
+}
+
 test "a second storm takes its share of what the first one left" {
   var condition = moist()
   for _ in 0..2 {

@@ -50,6 +50,14 @@ pub data SoilDay { water: List<Depth>, flows: Flows, supply: Share }
 
 pub spec fn Flows.total(self) -> Int { @runoff + @drainage + @evaporation + @uptake }
 
+// Says that `supply` is what a crop got over what it needed, to within a micrometer of water. It's
+// whole just when the crop got all of its need, even if that was nothing.
+pub spec fn is_supply(supply: Share, got: Int, need: Int) -> Bool {
+  got <= need
+    and (supply == whole) == (got == need)
+    and (got - 1) * whole < need * supply < (got + 1) * whole
+}
+
 // Says that `water` has an amount for each layer, which fits in it.
 pub spec fn Soil.holds(self, water: [Depth]) -> Bool {
   water.size == @layers.size and every i in 0..water.size { water[i] <= @thickness(i) }
@@ -68,6 +76,7 @@ pub fn Soil.pass_day(self, before: [Depth], demand: Demand) -> SoilDay {
   proved require @holds(before)
   claim @holds(result.water)
   claim result.water.sum() + result.flows.total() == before.sum() + demand.rain
+  claim is_supply(result.supply, result.flows.uptake, demand.uptake)
 
   var water = copy before
   soaked = min(demand.rain, @intake)
@@ -103,6 +112,9 @@ fn Soil.drink(self, edit water: List<Depth>, demand: Demand) -> (Depth, Share) {
   proved require @holds(water)
   claim @holds(water)
   claim water.sum() + result.0 == (old water).sum()
+  claim is_supply(result.1, result.0, demand.uptake)
+
+  if demand.uptake == 0 { return (0, whole) }
 
   var reachable = List<Depth>(), total = 0, when_full = 0
   for i in 0..@layers.size {
@@ -115,7 +127,14 @@ fn Soil.drink(self, edit water: List<Depth>, demand: Demand) -> (Depth, Share) {
   }
 
   met = supply(total, portion(when_full, whole - demand.easy_water), demand.uptake)
-  uptake = portion(demand.uptake, met)
+
+  // Rounding mustn't hide that the crop went short.
+  uptake = if met == whole {
+    demand.uptake
+  } else {
+    min(portion(demand.uptake, met), demand.uptake - 1)
+  }
+
   draw(edit water, reachable, total, uptake)
   (uptake, met)
 }

@@ -47,6 +47,15 @@ test "the crop has all it needs until its easy water is gone" {
   expect day_from(15, 45, thirsty).supply == 50 * percent
 }
 
+test "a crop that needs nothing isn't short, however dry the soil" {
+  expect day_from(each(0, 10, 15), 30, still).supply == whole
+}
+
+test "a crop that's short gets less than it needs, however little that is" {
+  day = day_from(19, 57, Demand { ..still, uptake: 3 })
+  expect day.supply == 90 * percent and day.flows.uptake == 2
+}
+
 test "soil at or below its wilting point gives nothing" {
   day = day_from(10, 5, thirsty)
   expect day.supply == 0 and day.water == [10_000, 5000]

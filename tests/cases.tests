@@ -26,12 +26,13 @@ pub fn draw_case(seed: u64) -> Case {
   Case { field, crop: draw_crop(edit rng), days }
 }
 
-// The same, with temperatures that aren't whole degrees.
+// The same, with temperatures that aren't whole degrees, and some days with no evaporation.
 pub fn draw_uneven_case(seed: u64) -> Case {
   var case = draw_case(seed), rng = random.new(~seed)
   for edit day in case.days {
     low = day.weather.low - rng.below(degree)
     day.weather = Weather { ..day.weather, low, high: day.weather.high + rng.below(degree) }
+    if rng.below(10) == 0 { day.weather.evaporation = 0 }
   }
 
   case

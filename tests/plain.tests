@@ -83,7 +83,18 @@ fn plain_season(case: Case, has_hail: Bool, has_drought: Bool) -> List<Plain> {
 
     cover = read_line(covers, now.warmth) * now.leaves * now.plants
     sun = mm(day.weather.evaporation)
-    need = if before < ripe { sun * cover * fraction(crop.thirst) } else { 0.0 }
+    full_need = if before < ripe {
+      sun * read_line(covers, now.warmth) * fraction(crop.thirst)
+    } else {
+      0.0
+    }
+
+    need = if full_need * now.plants > 0.0 {
+      max(full_need * now.leaves * now.plants, mm(1))
+    } else {
+      0.0
+    }
+
     rain = mm(min(day.weather.rain, case.field.soil.intake))
     wet_and_dry(edit now.water, buckets, rain, sun * (1.0 - cover))
     met = drink(edit now.water, buckets, crop, read_line(depths, now.warmth), need)
@@ -121,6 +132,8 @@ fn wet_and_dry(edit water: List<F64>, buckets: [Bucket], rain: F64, sun: F64) {
 
 // Returns how much of the need was met.
 fn drink(edit water: List<F64>, buckets: [Bucket], crop: Crop, roots: F64, need: F64) -> F64 {
+  if need == 0.0 { return 1.0 }
+
   var reach = List<F64>(), capacity = 0.0
   for i, bucket in buckets {
     rooted = ((roots - bucket.top) / bucket.thickness).clamp(0.0, 1.0)

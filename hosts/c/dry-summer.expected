@@ -15,7 +15,7 @@ day stage      | leaves    soil supply | leaves    soil supply
 120 denting    |    45%  226 mm    65% |   100%  219 mm    57%
 130 denting    |    45%  231 mm    70% |   100%  221 mm    59%
 140 denting    |    45%  228 mm    65% |   100%  217 mm    54%
-143 denting    |    45%  229 mm    67% |   100%  219 mm    55%
+143 denting    |    45%  229 mm   100% |   100%  219 mm   100%
 
 Harvest                        42992 kg
   without the hail             77452 kg

@@ -63,6 +63,23 @@ static void test_an_unfinished_season(void) {
   hailtwin_drop_Assessment(&so_far);
 }
 
+// This once charged 98,514 kg to dry weather.
+static void test_dry_soil_that_is_never_asked_for_water(void) {
+  Claim claim;
+  fill_claim(&claim, 0);
+  claim.days[storm_day].hail.grain = 0;
+  for (size_t i = 0; i < COUNT(loam); i++) claim.layers[i].moisture = PERCENT(17);
+  for (size_t i = 0; i < season_days; i++) claim.days[i].weather.evaporation = 0;
+
+  hailtwin_AssessmentOrNotRipe result = assess(&claim, season_days);
+  assert(result.kind == hailtwin_AssessmentOrNotRipe_ok);
+  assert(result.ok.harvests.actual == 132000 && result.ok.losses.drought == 0);
+  for (size_t i = 0; i < season_days; i++) {
+    assert(result.ok.days.data[i].twins.actual.water_supply == hailtwin_whole);
+  }
+  hailtwin_drop_Assessment(&result.ok);
+}
+
 #define REFUSES(edit, type)                                                         \
   do {                                                                              \
     Claim claim;                                                                    \
@@ -179,6 +196,7 @@ static void test_the_largest_claim(void) {
 int main(void) {
   test_a_wet_year();
   test_an_unfinished_season();
+  test_dry_soil_that_is_never_asked_for_water();
   test_bad_data();
   test_memory();
   test_threads_share_tables();
