@@ -71,6 +71,8 @@ export fn assess_so_far(field: Field, crop: Crop, days: [Day]) -> Assessment {
   // No cause is blamed that wasn't there, or for more than the field could have given.
   claim if season.is_hail_free(days) { losses.hail == 0 and losses.shared == 0 }
   claim if season.is_never_short(result.days) { losses.drought == 0 }
+  claim if season.got_all_it_needed(result.days, days, field.soil, crop) { losses.drought == 0 }
+  claim if days.all(day => day.weather.evaporation == 0) { losses.drought == 0 }
   claim 0 <= losses.total and losses.hail <= losses.total and losses.drought <= losses.total
   claim harvests.without_either <= field.expected_harvest()
   claim if ripens(crop, result.days) { harvests.without_either == field.expected_harvest() }

@@ -56,6 +56,7 @@ pub fn Condition.grown(
   claim result.leaves >= @leaves and if growth.regrowth == 0 { result.leaves == @leaves }
   claim if result.water_supply == whole { result.yield_kept == @yield_kept }
   claim if watering is :watered { result.water_supply == whole }
+  claim result.flows.uptake <= @need(weather, growth)
   claim if watering is :rainfed {
     is_supply(result.water_supply, result.flows.uptake, @need(weather, growth))
   }
@@ -103,6 +104,9 @@ pub spec fn Condition.struck(self, damage: Damage, harm: Share) -> Condition {
 // Returns the water that the crop would drink today if it could. Bare plants still need a trace, or
 // a storm that took every leaf would let them regrow in dry soil, and spare them a drought's harm.
 pub fn Condition.need(self, weather: Weather, growth: Growth) -> Depth {
+  spec exact = weather.evaporation * @cover(growth) * growth.thirst
+
+  claim (result - 2) * whole * whole < exact < (result + 2) * whole * whole
   claim (result == 0)
     == (weather.evaporation == 0 or growth.thirst == 0 or growth.cover == 0 or @plants == 0)
 
@@ -124,6 +128,11 @@ fn Condition.demand(self, crop: Crop, weather: Weather, growth: Growth) -> Deman
   }
 }
 
+// Returns how much of the ground is covered by the leaves that are left, to within a billionth.
 fn Condition.cover(self, growth: Growth) -> Share {
+  spec exact = growth.cover * @leaves * @plants
+
+  claim (result - 1) * whole * whole <= exact <= (result + 1) * whole * whole
+
   portion(portion(growth.cover, @leaves), @plants)
 }

@@ -3,7 +3,7 @@
 import ./crop { Crop, Stage }
 import ./hail { Damage }
 import ./plot { Condition }
-import ./soil { Soil }
+import ./soil { Soil, is_supply }
 import ./units { Share, Warmth, portion, whole }
 import ./weather { Weather }
 
@@ -114,6 +114,19 @@ pub spec fn is_never_short(reports: [DayReport]) -> Bool {
   every report in reports { report.twins.actual.water_supply == whole }
 }
 
+// Says that every day, the field's roots took all the water that its crop needed.
+pub spec fn got_all_it_needed(reports: [DayReport], days: [Day], soil: Soil, crop: Crop) -> Bool {
+  reports.size == days.size and every i, report in reports {
+    eve = eve_of(i, reports, soil)
+    eve.warmth <= crop.ripe_at()
+      and report.twins.actual.flows.uptake == need_of(eve.twins.actual, eve, days[i], crop)
+  }
+}
+
+spec fn need_of(twin: Condition, eve: DayReport, day: Day, crop: Crop) -> Int {
+  twin.need(day.weather, crop.growth(eve.warmth, day.weather))
+}
+
 pub spec fn hail_changed_nothing(twins: Twins<Condition>) -> Bool {
   twins.actual == twins.without_hail and twins.without_drought == twins.without_either
 }
@@ -149,6 +162,7 @@ pub spec fn DayReport.follows(self, eve: DayReport, day: Day, crop: Crop) -> Boo
     and @stage >= eve.stage
     and @hail_harm == stage.charts.harm(day.hail)
     and is_charged(@hail_harm, @twins, eve.twins)
+    and is_watered(@twins, eve, day, crop)
     and twin_follows(@twins.actual, eve.twins.actual, day, stage)
     and twin_follows(@twins.without_hail, eve.twins.without_hail, day, stage)
     and twin_follows(@twins.without_drought, eve.twins.without_drought, day, stage)
@@ -159,6 +173,23 @@ pub spec fn DayReport.follows(self, eve: DayReport, day: Day, crop: Crop) -> Boo
 spec fn is_charged(harm: Share, twins: Twins<Condition>, eve: Twins<Condition>) -> Bool {
   twins.without_drought.yield_kept == portion(eve.without_drought.yield_kept, whole - harm)
     and twins.actual.yield_kept <= portion(eve.actual.yield_kept, whole - harm)
+}
+
+// A rainfed twin's supply is what its roots took over what it needed, and a ripe one needs nothing.
+spec fn is_watered(twins: Twins<Condition>, eve: DayReport, day: Day, crop: Crop) -> Bool {
+  field = twins.actual
+  twin = twins.without_hail
+  is_supply(field.water_supply, field.flows.uptake, need_of(eve.twins.actual, eve, day, crop))
+    and is_supply(
+      twin.water_supply,
+      twin.flows.uptake,
+      need_of(eve.twins.without_hail, eve, day, crop),
+    )
+    and twins.without_drought.water_supply == whole
+    and twins.without_either.water_supply == whole
+    and if eve.warmth == crop.ripe_at() {
+      every each in all_of(twins) { each.water_supply == whole and each.flows.uptake == 0 }
+    }
 }
 
 spec fn twin_follows(twin: Condition, eve: Condition, day: Day, stage: Stage) -> Bool {

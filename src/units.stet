@@ -31,6 +31,7 @@ pub type Depth = Int where 0 <= it <= 100_000 * millimeter
 pub fn portion(amount: Int, share: Share) -> Int {
   proved require 0 <= amount <= whole
   claim 0 <= result <= amount and result <= share
+  claim 2 * (result * whole - amount * share).abs() <= whole
   claim if share == whole { result == amount }
 
   (amount * share + whole / 2) / whole
