@@ -51,6 +51,8 @@ pub fn Condition.grown(
   proved require soil.holds(@water) and @yield_built + growth.yield_gain <= whole
   claim soil.holds(result.water)
   claim result.water.sum() + result.flows.total() == @water.sum() + weather.rain
+  claim soil.explains(result.flows, @water, result.water, weather.rain)
+  claim result.flows.evaporation <= weather.evaporation
   claim @yield_built <= result.yield_built <= @yield_built + growth.yield_gain
   claim result.yield_kept <= @yield_kept and result.plants == @plants
   claim result.leaves >= @leaves and if growth.regrowth == 0 { result.leaves == @leaves }

@@ -36,7 +36,7 @@ pub data DayReport {
 pub fn grow(soil: Soil, crop: Crop, days: [Day]) -> List<DayReport> {
   claim result.size == days.size
   claim every report in result { report.is_sound(soil, crop) }
-  claim every i, report in result { report.follows(eve_of(i, result, soil), days[i], crop) }
+  claim every i, report in result { report.follows(eve_of(i, result, soil), days[i], soil, crop) }
   claim every i, report in result {
     report.is_grown_from(eve_of(i, result, soil), days[i], soil, crop)
   }
@@ -73,7 +73,7 @@ pub fn DayReport.at_sowing(soil: Soil) -> DayReport {
 fn DayReport.next(self, soil: Soil, crop: Crop, day: Day) -> DayReport {
   proved require @is_sound(soil, crop)
   claim result.is_sound(soil, crop)
-  claim result.follows(self, day, crop)
+  claim result.follows(self, day, soil, crop)
   claim result.is_grown_from(self, day, soil, crop)
   claim if hail_changed_nothing(@twins) and day.hail.is_none() {
     hail_changed_nothing(result.twins)
@@ -156,17 +156,17 @@ spec fn all_of(twins: Twins<Condition>) -> [Condition; 4] {
 }
 
 // How every day's report relates to the one before it.
-pub spec fn DayReport.follows(self, eve: DayReport, day: Day, crop: Crop) -> Bool {
+pub spec fn DayReport.follows(self, eve: DayReport, day: Day, soil: Soil, crop: Crop) -> Bool {
   stage = crop.stages[@stage]
   @warmth == min(eve.warmth + crop.warmth_of(day.weather), crop.ripe_at())
     and @stage >= eve.stage
     and @hail_harm == stage.charts.harm(day.hail)
     and is_charged(@hail_harm, @twins, eve.twins)
     and is_watered(@twins, eve, day, crop)
-    and twin_follows(@twins.actual, eve.twins.actual, day, stage)
-    and twin_follows(@twins.without_hail, eve.twins.without_hail, day, stage)
-    and twin_follows(@twins.without_drought, eve.twins.without_drought, day, stage)
-    and twin_follows(@twins.without_either, eve.twins.without_either, day, stage)
+    and twin_follows(@twins.actual, eve.twins.actual, day, soil, stage)
+    and twin_follows(@twins.without_hail, eve.twins.without_hail, day, soil, stage)
+    and twin_follows(@twins.without_drought, eve.twins.without_drought, day, soil, stage)
+    and twin_follows(@twins.without_either, eve.twins.without_either, day, soil, stage)
 }
 
 // Both damaged twins lose `harm` for good. The rainfed one may also lose some to drought.
@@ -192,8 +192,10 @@ spec fn is_watered(twins: Twins<Condition>, eve: DayReport, day: Day, crop: Crop
     }
 }
 
-spec fn twin_follows(twin: Condition, eve: Condition, day: Day, stage: Stage) -> Bool {
+spec fn twin_follows(twin: Condition, eve: Condition, day: Day, soil: Soil, stage: Stage) -> Bool {
   twin.water.sum() + twin.flows.total() == eve.water.sum() + day.weather.rain
+    and soil.explains(twin.flows, eve.water, twin.water, day.weather.rain)
+    and twin.flows.evaporation <= day.weather.evaporation
     and twin.plants <= eve.plants
     and twin.yield_kept <= eve.yield_kept
     and (twin.leaves <= eve.leaves or stage.regrowth > 0)

@@ -63,6 +63,50 @@ pub spec fn Soil.holds(self, water: [Depth]) -> Bool {
   water.size == @layers.size and every i in 0..water.size { water[i] <= @thickness(i) }
 }
 
+// Says that a day's runoff and drainage are what the soil couldn't take in and couldn't hold, and
+// that no layer ended the day above its field capacity, or was dried below its wilting point.
+pub spec fn Soil.explains(self, flows: Flows, before: [Depth], after: [Depth], rain: Int) -> Bool {
+  @is_drained(after)
+    and @is_not_overdrawn(before, after)
+    and flows.runoff == max(rain - @intake, 0)
+    and if @is_drained(before) {
+      flows.drainage == max(before.sum() + rain - flows.runoff - @capacity(@layers.size), 0)
+    }
+}
+
+// Only the soil at sowing can be wetter than this.
+spec fn Soil.is_drained(self, water: [Depth]) -> Bool {
+  water.size == @layers.size and every i in 0..water.size { water[i] <= @full(i) }
+}
+
+spec fn Soil.is_not_overdrawn(self, before: [Depth], after: [Depth]) -> Bool {
+  before.size == @layers.size
+    and after.size == @layers.size
+    and every i in 0..after.size { after[i] >= min(before[i], @wilted(i)) }
+}
+
+// Returns the water in layer `i` at its field capacity.
+spec fn Soil.full(self, i: Int) -> Int {
+  require 0 <= i < @layers.size
+  claim @wilted(i) <= result
+
+  portion(@thickness(i), @layers[i].field_capacity)
+}
+
+// Returns the water in layer `i` at its wilting point.
+spec fn Soil.wilted(self, i: Int) -> Int {
+  require 0 <= i < @layers.size
+
+  portion(@thickness(i), @layers[i].wilting_point)
+}
+
+// Returns the water that the top `count` layers hold when they're full.
+spec fn Soil.capacity(self, count: Int) -> Int {
+  require count <= @layers.size
+
+  if count <= 0 { 0 } else { @capacity(count - 1) + @full(count - 1) }
+}
+
 pub fn Soil.water_at_sowing(self) -> List<Depth> {
   claim @holds(result)
 
@@ -76,6 +120,8 @@ pub fn Soil.pass_day(self, before: [Depth], demand: Demand) -> SoilDay {
   proved require @holds(before)
   claim @holds(result.water)
   claim result.water.sum() + result.flows.total() == before.sum() + demand.rain
+  claim @explains(result.flows, before, result.water, demand.rain)
+  claim result.flows.evaporation <= demand.evaporation
   claim is_supply(result.supply, result.flows.uptake, demand.uptake)
 
   var water = copy before
@@ -96,9 +142,21 @@ fn Soil.soak(self, edit water: List<Depth>, rain: DailyWater) -> Size {
   proved require @holds(water)
   claim @holds(water)
   claim water.sum() + result == (old water).sum() + rain
+  claim every i in 0..water.size { min((old water)[i], @full(i)) <= water[i] <= @full(i) }
+  claim if @is_drained(old water) {
+    result == max((old water).sum() + rain - @capacity(@layers.size), 0)
+  }
 
   var sinking: Int = rain
   for i, layer in @layers {
+    invariant 0 <= sinking <= rain + @top(i)
+    invariant water.size == @layers.size and every j in i..water.size { water[j] == (old water)[j] }
+    invariant every j in 0..i { min((old water)[j], @full(j)) <= water[j] <= @full(j) }
+    invariant if @is_drained(old water) {
+      (old water)[..i].sum() <= @capacity(i)
+        and sinking == max((old water)[..i].sum() + rain - @capacity(i), 0)
+    }
+
     arrived = water[i] + sinking
     water[i] = min(arrived, portion(@thickness(i), layer.field_capacity))
     sinking = arrived - water[i]
@@ -112,6 +170,8 @@ fn Soil.drink(self, edit water: List<Depth>, demand: Demand) -> (Depth, Share) {
   proved require @holds(water)
   claim @holds(water)
   claim water.sum() + result.0 == (old water).sum()
+  claim @is_not_overdrawn(old water, water)
+  claim every i in 0..water.size { water[i] <= (old water)[i] }
   claim is_supply(result.1, result.0, demand.uptake)
 
   if demand.uptake == 0 { return (0, whole) }
@@ -119,6 +179,7 @@ fn Soil.drink(self, edit water: List<Depth>, demand: Demand) -> (Depth, Share) {
   var reachable = List<Depth>(), total = 0, when_full = 0
   for i in 0..@layers.size {
     invariant 0 <= total <= @top(i) and 0 <= when_full <= @top(i)
+    invariant reachable.size == i and every j in 0..i { reachable[j] <= @available(j, water[j]) }
 
     rooted = @rooted(i, demand.root_depth)
     reachable.push(portion(@available(i, water[i]), rooted))
@@ -145,7 +206,7 @@ fn draw(edit water: List<Depth>, reachable: [Depth], total: Depth, amount: Depth
   proved require reachable.size == water.size and amount <= total and total == reachable.sum()
   proved require every i in 0..water.size { reachable[i] <= water[i] }
   claim water.size == (old water).size and water.sum() + amount == (old water).sum()
-  claim every i in 0..water.size { water[i] <= (old water)[i] }
+  claim every i in 0..water.size { (old water)[i] - reachable[i] <= water[i] <= (old water)[i] }
 
   var wanted: Int = amount, left: Int = total
   for i, here in reachable {
