@@ -5,6 +5,7 @@ import /hailtwin
 import /src/crop { Crop }
 import /src/hail { Chart }
 import /src/plot { Condition }
+import /src/season { Day, DayReport, Twins }
 import /src/soil { Soil }
 import ./cases { Case, draw_case, draw_uneven_case }
 
@@ -17,6 +18,14 @@ data Plain {
   built: F64 = 0.0,
   kept: F64 = 1.0,
   water: List<F64>,
+  runoff: F64 = 0.0,
+  drainage: F64 = 0.0,
+  evaporation: F64 = 0.0,
+  uptake: F64 = 0.0,
+  supply: F64 = 1.0,
+  // How far rounding the water could move `supply`. It's 0 if the soil had no say in it.
+  supply_tolerance: F64 = 0.0,
+  hail_harm: F64 = 0.0,
 }
 
 data Bucket { top: F64, thickness: F64, dry: F64, full: F64, at_sowing: F64 }
@@ -60,6 +69,20 @@ fn spared(chart: Chart, damage: Int) -> F64 {
 }
 
 fn plain_season(case: Case, has_hail: Bool, has_drought: Bool) -> List<Plain> {
+  var now = plain_sowing(case), history = List<Plain>()
+  for day in case.days {
+    now = plain_day(case, now, day, has_hail, has_drought)
+    history.push(now)
+  }
+
+  history
+}
+
+fn plain_sowing(case: Case) -> Plain {
+  Plain { water: buckets_of(case.field.soil).map(bucket => bucket.at_sowing) }
+}
+
+fn plain_day(case: Case, eve: Plain, day: Day, has_hail: Bool, has_drought: Bool) -> Plain {
   crop = case.crop
   buckets = buckets_of(case.field.soil)
   yields = crop.stages.map(stage => (degrees(stage.ends_at), fraction(stage.yield_built)))
@@ -67,91 +90,86 @@ fn plain_season(case: Case, has_hail: Bool, has_drought: Bool) -> List<Plain> {
   depths = crop.stages.map(stage => (degrees(stage.ends_at), mm(stage.root_depth)))
   ripe = yields[yields.size - 1].0
 
-  var now = Plain { water: buckets.map(bucket => bucket.at_sowing) }, history = List<Plain>()
-  for day in case.days {
-    before = now.warmth
-    var mean = 0.0
-    for temperature in [day.weather.low, day.weather.high] {
-      above = min(temperature, crop.top_temperature) - crop.base_temperature
-      if above > 0 { mean += F64(above) / 2.0 }
-    }
-
-    // Only whole hundredths count.
-    now.warmth = min(((before * 100.0).round() + mean.floor()) / 100.0, ripe)
-    while now.stage + 1 < yields.size and now.warmth >= yields[now.stage].0 { now.stage += 1 }
-    stage = crop.stages[now.stage]
-
-    cover = read_line(covers, now.warmth) * now.leaves * now.plants
-    sun = mm(day.weather.evaporation)
-    full_need = if before < ripe {
-      sun * read_line(covers, now.warmth) * fraction(crop.thirst)
-    } else {
-      0.0
-    }
-
-    need = if full_need * now.plants > 0.0 {
-      max(full_need * now.leaves * now.plants, mm(1))
-    } else {
-      0.0
-    }
-
-    rain = mm(min(day.weather.rain, case.field.soil.intake))
-    wet_and_dry(edit now.water, buckets, rain, sun * (1.0 - cover))
-    met = drink(edit now.water, buckets, crop, read_line(depths, now.warmth), need)
-    supply = if has_drought { met } else { 1.0 }
-
-    gained = now.warmth - before
-    now.built += (read_line(yields, now.warmth) - read_line(yields, before)) * now.leaves * supply
-    now.kept *= 1.0 - fraction(stage.drought_harm) * gained * (1.0 - supply)
-    now.leaves = min(now.leaves + fraction(stage.regrowth) * gained * supply, 1.0)
-    if has_hail {
-      now.leaves *= 1.0 - fraction(day.hail.leaves)
-      now.plants *= 1.0 - fraction(day.hail.plants)
-      now.kept *= spared(stage.charts.leaves, day.hail.leaves)
-      now.kept *= spared(stage.charts.plants, day.hail.plants)
-      now.kept *= spared(stage.charts.grain, day.hail.grain)
-    }
-
-    history.push(now)
+  var now = Plain {
+    leaves: eve.leaves,
+    plants: eve.plants,
+    built: eve.built,
+    kept: eve.kept,
+    water: eve.water,
   }
 
-  history
+  var mean = 0.0
+  for temperature in [day.weather.low, day.weather.high] {
+    above = min(temperature, crop.top_temperature) - crop.base_temperature
+    if above > 0 { mean += F64(above) / 2.0 }
+  }
+
+  // Only whole hundredths count.
+  now.warmth = min(((eve.warmth * 100.0).round() + mean.floor()) / 100.0, ripe)
+  while now.stage + 1 < yields.size and now.warmth >= yields[now.stage].0 { now.stage += 1 }
+  stage = crop.stages[now.stage]
+
+  full_cover = read_line(covers, now.warmth)
+  stand = now.leaves * now.plants
+  sun = mm(day.weather.evaporation)
+  full_need = if eve.warmth < ripe { sun * full_cover * fraction(crop.thirst) } else { 0.0 }
+  need = if full_need * now.plants > 0.0 { max(full_need * stand, mm(1)) } else { 0.0 }
+  rain = mm(min(day.weather.rain, case.field.soil.intake))
+  now.runoff = mm(day.weather.rain) - rain
+  now.wet_and_dry(buckets, rain, sun * (1.0 - full_cover * stand))
+  if need > 0.0 {
+    now.drink(buckets, crop, read_line(depths, now.warmth), need)
+  }
+
+  if not has_drought { (now.supply, now.supply_tolerance) = (1.0, 0.0) }
+
+  gained = now.warmth - eve.warmth
+  now.built += (read_line(yields, now.warmth) - read_line(yields, eve.warmth)) * now.leaves
+    * now.supply
+  now.kept *= 1.0 - fraction(stage.drought_harm) * gained * (1.0 - now.supply)
+  now.leaves = min(now.leaves + fraction(stage.regrowth) * gained * now.supply, 1.0)
+
+  escaped = spared(stage.charts.leaves, day.hail.leaves)
+    * spared(stage.charts.plants, day.hail.plants) * spared(stage.charts.grain, day.hail.grain)
+  now.hail_harm = 1.0 - escaped
+  if has_hail {
+    now.leaves *= 1.0 - fraction(day.hail.leaves)
+    now.plants *= 1.0 - fraction(day.hail.plants)
+    now.kept *= escaped
+  }
+
+  now
 }
 
-fn wet_and_dry(edit water: List<F64>, buckets: [Bucket], rain: F64, sun: F64) {
-  water[0] += rain
+fn Plain.wet_and_dry(edit self, buckets: [Bucket], rain: F64, sun: F64) {
+  @water[0] += rain
   for i, bucket in buckets {
-    spill = max(water[i] - bucket.full, 0.0)
-    water[i] -= spill
-    if i + 1 < water.size { water[i + 1] += spill }
+    spill = max(@water[i] - bucket.full, 0.0)
+    @water[i] -= spill
+    if i + 1 < @water.size { @water[i + 1] += spill } else { @drainage = spill }
   }
 
-  spare = max(water[0] - buckets[0].dry, 0.0)
-  water[0] -= min(sun * spare / (buckets[0].full - buckets[0].dry), spare)
+  spare = max(@water[0] - buckets[0].dry, 0.0)
+  @evaporation = min(sun * spare / (buckets[0].full - buckets[0].dry), spare)
+  @water[0] -= @evaporation
 }
 
-// Returns how much of the need was met.
-fn drink(edit water: List<F64>, buckets: [Bucket], crop: Crop, roots: F64, need: F64) -> F64 {
-  if need == 0.0 { return 1.0 }
-
+fn Plain.drink(edit self, buckets: [Bucket], crop: Crop, roots: F64, need: F64) {
   var reach = List<F64>(), capacity = 0.0
   for i, bucket in buckets {
     rooted = ((roots - bucket.top) / bucket.thickness).clamp(0.0, 1.0)
-    reach.push(max(water[i] - bucket.dry, 0.0) * rooted)
+    reach.push(max(@water[i] - bucket.dry, 0.0) * rooted)
     capacity += (bucket.full - bucket.dry) * rooted
   }
 
   total = reach.sum()
-  var met = 1.0
-  for wanted in [capacity * (1.0 - fraction(crop.easy_water)), need] {
-    if total < wanted { met = min(met, total / wanted) }
-  }
-
+  wanted = max(capacity * (1.0 - fraction(crop.easy_water)), need)
+  @supply = min(total / wanted, 1.0)
+  @supply_tolerance = one_day_water_tolerance / wanted
+  @uptake = need * @supply
   for i, here in reach {
-    if here > 0.0 { water[i] -= need * met * here / total }
+    if here > 0.0 { @water[i] -= @uptake * here / total }
   }
-
-  met
 }
 
 // The library rounds water to a micrometer at each step, which adds up over a season.
@@ -161,12 +179,37 @@ const water_tolerance = 0.2
 // In very shallow soil a micrometer shows in the water supply, and fast regrowth multiplies it.
 const leaf_tolerance = 0.005
 
+// In a single day, only a few micrometers and a few billionths are lost to rounding.
+const one_day_water_tolerance = 0.01
+const one_day_share_tolerance = 1e-8
+
+// Whether each has the hail, and the drought.
+const every_twin = [(true, true), (false, true), (true, false), (false, false)]
+
+fn twin_of<T: Copy>(twins: Twins<T>, has_hail: Bool, has_drought: Bool) -> T {
+  match (has_hail, has_drought) {
+    (true, true) => twins.actual
+    (false, true) => twins.without_hail
+    (true, false) => twins.without_drought
+    (false, false) => twins.without_either
+  }
+}
+
+fn expect_same_water(condition: Condition, plain: Plain, tolerance: F64) {
+  flows = condition.flows
+  expect (mm(flows.runoff) - plain.runoff).abs() < tolerance
+  expect (mm(flows.drainage) - plain.drainage).abs() < tolerance
+  expect (mm(flows.evaporation) - plain.evaporation).abs() < tolerance
+  expect (mm(flows.uptake) - plain.uptake).abs() < tolerance
+  for i, water in condition.water { expect (mm(water) - plain.water[i]).abs() < tolerance }
+}
+
 fn expect_close(condition: Condition, plain: Plain) {
   expect (fraction(condition.leaves) - plain.leaves).abs() < leaf_tolerance
   expect (fraction(condition.plants) - plain.plants).abs() < share_tolerance
   expect (fraction(condition.yield_built) - plain.built).abs() < share_tolerance
   expect (fraction(condition.yield_kept) - plain.kept).abs() < share_tolerance
-  for i, water in condition.water { expect (mm(water) - plain.water[i]).abs() < water_tolerance }
+  expect_same_water(condition, plain, water_tolerance)
 }
 
 // Compares every twin, each day and at harvest.
@@ -174,34 +217,71 @@ fn expect_agreement(case: Case) {
   assessment = hailtwin.assess_so_far(case.field, case.crop, case.days)
   expected = F64(case.field.area) / 10_000.0 * F64(case.field.expected_yield)
 
-  for (has_hail, has_drought, harvest) in [
-    (true, true, assessment.harvests.actual),
-    (false, true, assessment.harvests.without_hail),
-    (true, false, assessment.harvests.without_drought),
-    (false, false, assessment.harvests.without_either),
-  ] {
+  for (has_hail, has_drought) in every_twin {
     history = plain_season(case, has_hail, has_drought)
     for i, report in assessment.days {
       expect degrees(report.warmth) == history[i].warmth and report.stage == history[i].stage
-      condition = match (has_hail, has_drought) {
-        (true, true) => report.twins.actual
-        (false, true) => report.twins.without_hail
-        (true, false) => report.twins.without_drought
-        (false, false) => report.twins.without_either
-      }
-
-      expect_close(condition, history[i])
+      expect_close(twin_of(report.twins, has_hail, has_drought), history[i])
     }
 
     last = history[history.size - 1]
-    error = F64(harvest) - expected * last.built * last.kept
+    error =
+      F64(twin_of(assessment.harvests, has_hail, has_drought)) - expected * last.built * last.kept
     expect error.abs() < 1.0 + expected * share_tolerance
+  }
+}
+
+// Starts each plain day from the library's day before, so that rounding can't add up, and the two
+// can be held far closer than over a season.
+fn expect_daily_agreement(case: Case) {
+  assessment = hailtwin.assess_so_far(case.field, case.crop, case.days)
+  expected = F64(case.field.area) / 10_000.0 * F64(case.field.expected_yield)
+
+  for (has_hail, has_drought) in every_twin {
+    var eve = plain_sowing(case)
+    for i, report in assessment.days {
+      plain = plain_day(case, eve, case.days[i], has_hail, has_drought)
+      condition = twin_of(report.twins, has_hail, has_drought)
+      expect (fraction(report.hail_harm) - plain.hail_harm).abs() < one_day_share_tolerance
+      expect_same_water(condition, plain, one_day_water_tolerance)
+
+      supply_error = (fraction(condition.water_supply) - plain.supply).abs()
+      expect supply_error <= plain.supply_tolerance
+
+      // No share moves faster than the supply that it depends on.
+      eve = as_plain(report, condition)
+      expect (eve.leaves - plain.leaves).abs() < one_day_share_tolerance + supply_error
+      expect (eve.built - plain.built).abs() < one_day_share_tolerance + supply_error
+      expect (eve.kept - plain.kept).abs() < one_day_share_tolerance + supply_error
+      expect (eve.plants - plain.plants).abs() < one_day_share_tolerance
+    }
+
+    // The milligram allows for floating point.
+    dropped =
+      expected * eve.built * eve.kept - F64(twin_of(assessment.harvests, has_hail, has_drought))
+    expect -1e-6 < dropped < 1.0 + 1e-6
+  }
+}
+
+fn as_plain(report: DayReport, condition: Condition) -> Plain {
+  Plain {
+    warmth: degrees(report.warmth),
+    leaves: fraction(condition.leaves),
+    plants: fraction(condition.plants),
+    built: fraction(condition.yield_built),
+    kept: fraction(condition.yield_kept),
+    water: condition.water.map(water => mm(water)),
   }
 }
 
 test "the library agrees with the plain version" (seed: u64) {
   expect_agreement(draw_case(seed))
   expect_agreement(draw_uneven_case(seed))
+}
+
+test "each day agrees closely with the plain version's" (seed: u64) {
+  expect_daily_agreement(draw_case(seed))
+  expect_daily_agreement(draw_uneven_case(seed))
 }
 
 // This season regrows its leaves in a long drought, and drifted when water was rounded down.
