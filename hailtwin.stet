@@ -73,7 +73,7 @@ export fn assess_so_far(field: Field, crop: Crop, days: [Day]) -> Assessment {
   claim if season.is_never_short(result.days) { losses.drought == 0 }
   claim if season.got_all_it_needed(result.days, days, field.soil, crop) { losses.drought == 0 }
   claim if days.all(day => day.weather.evaporation == 0) { losses.drought == 0 }
-  claim 0 <= losses.total and losses.hail <= losses.total and losses.drought <= losses.total
+  claim 0 <= losses.drought <= losses.total and losses.hail <= losses.total
   claim harvests.without_either <= field.expected_harvest()
   claim if ripens(crop, result.days) { harvests.without_either == field.expected_harvest() }
 
@@ -89,6 +89,7 @@ export fn assess_so_far(field: Field, crop: Crop, days: [Day]) -> Assessment {
   proof no_twin_does_better(field, last.twins.without_either, last.twins.actual)
   proof no_twin_does_better(field, last.twins.without_either, last.twins.without_hail)
   proof no_twin_does_better(field, last.twins.without_either, last.twins.without_drought)
+  proof no_twin_does_better(field, last.twins.without_drought, last.twins.actual)
 
   Assessment { days: reports, harvests: weighed, losses: loss.split(weighed) }
 }
@@ -119,7 +120,7 @@ spec fn ripens(crop: Crop, reports: [DayReport]) -> Bool {
   reports.last() is some(last) and last.warmth == crop.ripe_at()
 }
 
-proof fn no_twin_does_better(field: Field, ideal: Condition, twin: Condition) {
-  require ideal.yield_kept == whole and twin.yield_built <= ideal.yield_built
-  claim field.harvest(twin) <= field.harvest(ideal)
+proof fn no_twin_does_better(field: Field, better: Condition, twin: Condition) {
+  require twin.yield_kept <= better.yield_kept and twin.yield_built <= better.yield_built
+  claim field.harvest(twin) <= field.harvest(better)
 }

@@ -138,3 +138,39 @@ fn Condition.cover(self, growth: Growth) -> Share {
 
   portion(portion(growth.cover, @leaves), @plants)
 }
+
+pub spec fn Condition.is_no_better_than(self, other: Condition) -> Bool {
+  @leaves <= other.leaves and @yield_built <= other.yield_built and @yield_kept <= other.yield_kept
+}
+
+pub proof fn watering_never_hurts(
+  dry: Condition,
+  wet: Condition,
+  soil: Soil,
+  crop: Crop,
+  weather: Weather,
+  growth: Growth,
+) {
+  require dry.is_no_better_than(wet) and wet.yield_built + growth.yield_gain <= whole
+  require soil.holds(dry.water) and soil.holds(wet.water)
+
+  spec rainfed = dry.grown(soil, crop, weather, growth, :rainfed)
+  spec watered = wet.grown(soil, crop, weather, growth, :watered)
+
+  claim rainfed.is_no_better_than(watered)
+
+  units.portion_rises(growth.yield_gain, growth.yield_gain, dry.leaves, wet.leaves)
+}
+
+pub proof fn a_storm_keeps_the_order(
+  worse: Condition,
+  better: Condition,
+  damage: Damage,
+  harm: Share,
+) {
+  require worse.is_no_better_than(better)
+  claim worse.struck(damage, harm).is_no_better_than(better.struck(damage, harm))
+
+  units.portion_rises(worse.leaves, better.leaves, whole - damage.leaves, whole - damage.leaves)
+  units.portion_rises(worse.yield_kept, better.yield_kept, whole - harm, whole - harm)
+}

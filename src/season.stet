@@ -94,6 +94,10 @@ fn DayReport.next(self, soil: Soil, crop: Crop, day: Day) -> DayReport {
   prove if hail_changed_nothing(@twins) { hail_changed_nothing(twins) }
 
   hail_harm = crop.stages[growth.stage].charts.harm(day.hail)
+  proof plot.watering_never_hurts(
+    @twins.actual, @twins.without_drought, soil, crop, day.weather, growth,
+  )
+  proof plot.a_storm_keeps_the_order(twins.actual, twins.without_drought, day.hail, hail_harm)
   twins.actual.strike(day.hail, hail_harm)
   twins.without_drought.strike(day.hail, hail_harm)
   DayReport { warmth: growth.warmth, stage: growth.stage, hail_harm, twins }
@@ -142,6 +146,7 @@ pub spec fn DayReport.is_sound(self, soil: Soil, crop: Crop) -> Bool {
     and @stage == crop.stage_at(@warmth)
     and ideal.yield_built == crop.shape_at(@warmth).yield_built
     and ideal.yield_kept == whole
+    and @twins.actual.is_no_better_than(@twins.without_drought)
     and is_undamaged(ideal)
     and is_undamaged(@twins.without_hail)
     and (every twin in all_of(@twins) {
