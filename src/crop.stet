@@ -57,7 +57,12 @@ pub data Growth {
   drought_harm: Share,
 }
 
-pub fn Crop.ripe_at(self) -> Warmth { @stages[@stages.size - 1].ends_at }
+pub fn Crop.ripe_at(self) -> Warmth {
+  claim every stage in @stages { stage.ends_at <= result }
+  claim any stage in @stages { stage.ends_at == result }
+
+  @stages[@stages.size - 1].ends_at
+}
 
 // Returns a day's growing degree-days, rounded down, so that no stage is reached before its warmth.
 pub fn Crop.warmth_of(self, weather: Weather) -> Warmth {
@@ -89,6 +94,14 @@ pub data Shape { yield_built: Share, cover: Share, root_depth: Depth }
 
 pub fn Crop.shape_at(self, warmth: Warmth) -> Shape {
   proved require warmth <= @ripe_at()
+  claim if warmth == 0 { result == Shape { yield_built: 0, cover: 0, root_depth: 0 } }
+  claim every stage in @stages {
+    if warmth == stage.ends_at {
+      result.yield_built == stage.yield_built
+        and result.cover == stage.cover
+        and result.root_depth == stage.root_depth
+    }
+  }
 
   index = @stage_at(warmth)
   end = @stages[index].shape()

@@ -32,6 +32,13 @@ pub fn Chart.loss_at(self, damage: Share) -> Share {
     if damage == (i + 1) * chart_step { result == @losses[i] }
   }
 
+  // Between two points, it's on the straight line that joins them, rounded down.
+  claim every i in 0..chart_points {
+    past = damage - i * chart_step
+    low = if i == 0 { 0 } else { @losses[i - 1] }
+    if 0 <= past <= chart_step { result == low + (@losses[i] - low) * past / chart_step }
+  }
+
   if damage == whole { return @losses[chart_points - 1] }
   next = damage / chart_step
   below = if next == 0 { 0 } else { @losses[next - 1] }
@@ -41,6 +48,15 @@ pub fn Chart.loss_at(self, damage: Share) -> Share {
 // Returns the share of the harvest that a storm loses for good. Each kind of damage takes its share
 // of what the others left, so nothing is lost twice.
 pub fn Charts.harm(self, damage: Damage) -> Share {
+  spec of_leaves = @leaves.loss_at(damage.leaves)
+  spec of_plants = @plants.loss_at(damage.plants)
+  spec of_grain = @grain.loss_at(damage.grain)
+  spec escaped = (whole - of_plants) * (whole - of_grain) * (whole - of_leaves)
+
+  claim ((whole - result) * whole * whole - escaped).abs() <= whole * whole
+
+  // A storm is never judged lighter than its worst kind of damage, or heavier than all of them.
+  claim max(of_leaves, max(of_plants, of_grain)) <= result <= of_leaves + of_plants + of_grain
   claim if damage.is_none() { result == 0 }
   claim if damage.plants == whole { result == whole }
 
