@@ -65,6 +65,12 @@ test "a season that ends a day early is refused, unless that's what was asked fo
   expect assess_so_far(hectare(), sample_crop(), days[..29]).harvests.actual == 9500
 }
 
+test "a crop that's a hundredth of a degree-day from ripe is refused, with its exact warmth" {
+  var days = mild_season(5)
+  days[29].weather.low -= 1
+  expect assess(hectare(), sample_crop(), days) fails NotRipe { warmth: 29_999, needed: 30_000 }
+}
+
 test "a season with no days has earned and lost nothing" {
   expect assess(hectare(), sample_crop(), []) fails NotRipe { warmth: 0, .. }
   assessment = assess_so_far(hectare(), sample_crop(), [])

@@ -80,14 +80,24 @@ static void test_dry_soil_that_is_never_asked_for_water(void) {
   hailtwin_drop_Assessment(&result.ok);
 }
 
-#define REFUSES(edit, type)                                                         \
-  do {                                                                              \
-    Claim claim;                                                                    \
-    fill_claim(&claim, 6);                                                          \
-    claim.edit;                                                                     \
-    hailtwin_Heap heap = {0};                                                       \
-    assert(hailtwin_TRY(&heap, assess(&claim, season_days)) == hailtwin_PANICKED);  \
-    assert(strstr(hailtwin_stopped(), "isn't a valid " type) != NULL);              \
+static void expect_both_calls_refuse(const Claim *claim, const char *reason) {
+  hailtwin_Heap heap = {0};
+  assert(hailtwin_TRY(&heap, assess(claim, season_days)) == hailtwin_PANICKED);
+  assert(strstr(hailtwin_stopped(), reason) != NULL);
+
+  hailtwin_Heap other = {0};  // A heap is lost once a call has stopped in it.
+  hailtwin_DaySlice days = {claim->days, season_days};
+  assert(hailtwin_TRY(&other, hailtwin_assess_so_far(&claim->field, &claim->crop, days)) ==
+         hailtwin_PANICKED);
+  assert(strstr(hailtwin_stopped(), reason) != NULL);
+}
+
+#define REFUSES(edit, type)                                  \
+  do {                                                       \
+    Claim claim;                                             \
+    fill_claim(&claim, 6);                                   \
+    claim.edit;                                              \
+    expect_both_calls_refuse(&claim, "isn't a valid " type); \
   } while (0)
 
 static void test_bad_data(void) {
@@ -96,6 +106,10 @@ static void test_bad_data(void) {
   REFUSES(field.soil.layers.size = 0, "Soil");
   REFUSES(layers[1].bottom = claim.layers[0].bottom, "Soil");
   REFUSES(layers[2].wilting_point = PERCENT(30), "Layer");
+  REFUSES(layers[0].bottom = 0, "Layer");
+  REFUSES(crop.thirst = PERCENT(200) + 1, "Thirst");
+  REFUSES(stages[0].ends_at = 0, "Stage");
+  REFUSES(stages[5].root_depth = -1, "Depth");
   REFUSES(crop.top_temperature = DEGREES(10), "Crop");
   REFUSES(crop.stages.size = 0, "Crop");
   REFUSES(stages[2].ends_at = DEGREES(500), "Crop");
@@ -105,6 +119,7 @@ static void test_bad_data(void) {
   REFUSES(stages[0].charts.plants.losses.data[9] = PERCENT(99), "Charts");
   REFUSES(days[season_days - 1].weather.low = DEGREES(26), "Weather");
   REFUSES(days[0].weather.rain = -1, "DailyWater");
+  REFUSES(days[0].weather.evaporation = -9999, "DailyWater");
   REFUSES(days[storm_day].hail.leaves = hailtwin_whole + 1, "Share");
 }
 
