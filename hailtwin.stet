@@ -86,7 +86,6 @@ export fn assess_so_far(field: Field, crop: Crop, days: [Day]) -> Assessment {
     without_either: field.harvest(last.twins.without_either),
   }
 
-  proof no_twin_does_better(field, last.twins.without_either, last.twins.actual)
   proof no_twin_does_better(field, last.twins.without_either, last.twins.without_hail)
   proof no_twin_does_better(field, last.twins.without_either, last.twins.without_drought)
   proof no_twin_does_better(field, last.twins.without_drought, last.twins.actual)

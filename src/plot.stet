@@ -158,8 +158,6 @@ pub proof fn watering_never_hurts(
   spec watered = wet.grown(soil, crop, weather, growth, :watered)
 
   claim rainfed.is_no_better_than(watered)
-
-  units.portion_rises(growth.yield_gain, growth.yield_gain, dry.leaves, wet.leaves)
 }
 
 pub proof fn a_storm_keeps_the_order(
@@ -170,7 +168,4 @@ pub proof fn a_storm_keeps_the_order(
 ) {
   require worse.is_no_better_than(better)
   claim worse.struck(damage, harm).is_no_better_than(better.struck(damage, harm))
-
-  units.portion_rises(worse.leaves, better.leaves, whole - damage.leaves, whole - damage.leaves)
-  units.portion_rises(worse.yield_kept, better.yield_kept, whole - harm, whole - harm)
 }

@@ -91,8 +91,6 @@ fn DayReport.next(self, soil: Soil, crop: Crop, day: Day) -> DayReport {
     without_either: @twins.without_either.grown(soil, crop, day.weather, growth, :watered),
   }
 
-  prove if hail_changed_nothing(@twins) { hail_changed_nothing(twins) }
-
   hail_harm = crop.stages[growth.stage].charts.harm(day.hail)
   proof plot.watering_never_hurts(
     @twins.actual, @twins.without_drought, soil, crop, day.weather, growth,

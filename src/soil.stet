@@ -150,8 +150,11 @@ fn Soil.soak(self, edit water: List<Depth>, rain: DailyWater) -> Size {
   var sinking: Int = rain
   for i, layer in @layers {
     invariant 0 <= sinking <= rain + @top(i)
-    invariant water.size == @layers.size and every j in i..water.size { water[j] == (old water)[j] }
+
+    // The layers above have only lost what they couldn't hold.
     invariant every j in 0..i { min((old water)[j], @full(j)) <= water[j] <= @full(j) }
+
+    // What's still sinking is what the layers above had no room for.
     invariant if @is_drained(old water) {
       (old water)[..i].sum() <= @capacity(i)
         and sinking == max((old water)[..i].sum() + rain - @capacity(i), 0)

@@ -37,11 +37,6 @@ pub fn portion(amount: Int, share: Share) -> Int {
   (amount * share + whole / 2) / whole
 }
 
-pub proof fn portion_rises(less: Share, more: Share, smaller: Share, larger: Share) {
-  require less <= more and smaller <= larger
-  claim portion(less, smaller) <= portion(more, larger)
-}
-
 // Returns the point that's `done` out of `length` along the line from `start` to `end`, rounded
 // down.
 pub fn between(start: Share, end: Share, done: Share, length: Share) -> Share {
