@@ -41,7 +41,8 @@ Those tables are made up, so use your own. dist/c/hailtwin.h describes every fie
 - Every number is an integer. Multiply by `hailtwin_percent`, `hailtwin_degree` (Celsius, or
   degree-days) or `hailtwin_millimeter`. Areas are in square meters, and yields in kg per hectare.
 - **Call inside `hailtwin_TRY`.** A number that's out of range or a table that's out of order then
-  gives a status, and `hailtwin_stopped()` names the rule. Outside it, they abort the process.
+  gives a status, and `hailtwin_stopped()` names the rule. Its heap is then lost, with any earlier
+  results in it. Outside `hailtwin_TRY`, they abort the process.
 - Free a result with `hailtwin_free_heap`, or with `hailtwin_drop_Assessment` if it had no heap.
 - The library keeps no state, so threads can share tables, each with its own heap.
 
@@ -59,31 +60,76 @@ lasting harm.
 
 ## What's proved
 
-For every input that the library accepts:
+All of this holds for every input that the library accepts.
 
+**The twins**
 - The field and its undamaged twin are identical until the first day with damage, and so are the
   two watered twins.
-- A day's stage is the one that its accumulated warmth has reached, and is never an earlier one than
-  the day before's. A storm's lasting harm comes from that stage's charts, and is taken from both
-  damaged twins.
-- The hail loss, the dry-weather loss and the remainder add up to the total, in whole kilograms. The
-  first two and the total are each the gap between the field's harvest and one twin's.
-- With no hail, the hail loss and the remainder are 0. If the field never went short of water, the
-  dry-weather loss is 0. The total is never negative, and neither cause is charged more than it.
-- With neither cause, a ripe field gives its expected yield. `hailtwin_assess` fails only if the
-  crop isn't ripe, and always does then.
+- On every day, and at harvest, the undamaged twin is the field that the same weather would have
+  grown with no hail.
+- The harvest without the dry weather is what the field would have given in any season with the
+  same temperatures and hail that never left it short.
+
+**Stages and storms**
+- A day's warmth is its degree-days, rounded down to a hundredth. Its stage is the one that the
+  accumulated warmth has reached, and is never an earlier one than the day before's.
+- A storm's lasting harm comes from that stage's charts, read along the straight line between their
+  points. Each kind of damage takes its share of what the others left, to within a billionth.
+- A storm takes just its shares of the leaves, the plants and the harvest, from both damaged twins.
 - Leaves never increase on a day whose stage forbids regrowth, and dead plants never come back.
+
+**Water**
 - In each twin, the day's rain equals the change in soil water plus runoff, drainage, evaporation
   and uptake.
-- Nothing overflows or indexes out of range.
+- Runoff is the rain beyond the soil's intake. Drainage is what the soil then had no room for,
+  except that on the first day, this isn't proved if a layer was sown above its field capacity.
+- No layer ends a day above its field capacity, or is dried below its wilting point. The soil never
+  loses more to the sun than the day's evaporation.
+- The water supply of the field and of its undamaged twin is what the roots took over what the crop
+  needed, to within a micrometer of water. It's 100% just when they took all of it, or none was
+  needed, as by a ripe crop.
+- That need is the day's evaporation, times the crop's thirst, times the ground that its remaining
+  leaves cover, to within two micrometers.
+
+**Harvests and losses**
+- Each harvest is the expected yield, times the shares that its own twin had earned and kept on the
+  last day, rounded down once to a kilogram.
+- The hail loss, the dry-weather loss and the remainder add up to the total, in whole kilograms. The
+  first two and the total are each the gap between the field's harvest and one twin's.
+- With no hail, the hail loss and the remainder are 0. The dry-weather loss is 0 if the field's crop
+  got all the water that it needed each day, and so also if there was no evaporation.
+- The total and the dry-weather loss are never negative, and neither cause is charged more than the
+  total.
+- With neither cause, a ripe field gives its expected yield. `hailtwin_assess` fails only if the
+  crop isn't ripe, and always does then.
+
+Nothing overflows or indexes out of range.
 
 ## What's only tested
 
-The amounts are only tested: a day's warmth, each flow of water, growth, regrowth, drought's harm,
-reading between a chart's points, combining its kinds of damage, and weighing a troubled harvest.
-They're compared with cases worked by hand, and with a plain floating-point version on generated
-seasons. It's also only tested that the undamaged twin equals a season without hail, that the
-dry-weather loss is never negative, and that the C caller works. None of it has been compared with
-real harvests.
+The proofs stop short of these amounts:
+
+- The soil's water at sowing, how much the sun takes, and which layers the water ends up in.
+- How much of its need the roots can get. So it's only tested that a crop in moist soil isn't short.
+- Cover, root depth and yield between the ends of the crop's stages. At the ends, they're proved to
+  be the table's.
+- How far missing leaves and a shortage slow growth, how much harm a shortage does, and how fast
+  leaves regrow.
+- The two figures in `NotRipe`.
+
+They're compared with cases worked by hand. All but the last are also compared with a plain
+floating-point version, on generated seasons of up to 120 days, 5 layers and 6 stages:
+
+| Compared | Over a whole season | A day at a time, from the library's day before |
+|-|-|-|
+| Each layer's water, and each flow | 0.2 mm | 0.01 mm |
+| Water supply | Not compared | What 0.01 mm of soil water would change |
+| Plants, and the shares earned and kept | 0.1% | 0.000001%, plus any gap in the supply |
+| Leaves | 0.5% | 0.000001%, plus any gap in the supply |
+| A storm's lasting harm | Not compared | 0.000001% |
+| Harvests | 1 kg and 0.1% of the expected harvest | Only the fraction of a kilogram is dropped |
+
+The C caller, and calls from C on several threads or with the largest claim, are only tested too.
+None of it has been compared with real harvests.
 
 Ranges and tables are checked at run time, on every call.
