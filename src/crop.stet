@@ -130,6 +130,9 @@ pub fn Crop.growth(self, before: Warmth, weather: Weather) -> Growth {
   claim result.warmth == min(before + @warmth_of(weather), @ripe_at())
   claim result.stage == @stage_at(result.warmth) and result.stage >= @stage_at(before)
   claim result.yield_gain == @shape_at(result.warmth).yield_built - @shape_at(before).yield_built
+  claim result.cover == @shape_at(result.warmth).cover
+  claim result.root_depth == @shape_at(result.warmth).root_depth
+  claim result.thirst == if before < @ripe_at() { @thirst } else { 0 }
   claim if @stages[result.stage].regrowth == 0 { result.regrowth == 0 }
 
   warmth = min(before + @warmth_of(weather), @ripe_at())

@@ -243,6 +243,7 @@ fn Soil.top(self, i: Size) -> Depth {
 fn Soil.thickness(self, i: Size) -> Depth {
   proved require i < @layers.size
   claim result > 0
+  claim result == @layers[i].bottom - if i == 0 { 0 } else { @layers[i - 1].bottom }
 
   @layers[i].bottom - @top(i)
 }
