@@ -1,6 +1,6 @@
 import ./src/hail { Damage }
 import ./src/samples { mild_season, sample_crop, sample_soil }
-import ./src/units { Share, degree, percent }
+import ./src/units { Share, degree, millimeter, percent }
 
 // One hectare that should give 10,000 kg.
 fn hectare() -> Field {
@@ -53,6 +53,14 @@ test "a storm that thins a crop at no cost, before a drought, has a negative los
   days = stormy(0, 2, Damage { plants: 50 * percent })
   losses = assess(hectare(), Crop { ..sample_crop(), stages }, days).losses
   expect losses.hail < 0 and losses.drought == losses.total and losses.shared == -losses.hail
+}
+
+test "a layer that goes on below the deepest roots gives the crop no more water" {
+  // The roots stop at 400 mm, as the sample's second layer does.
+  var deeper = hectare()
+  deeper.soil.layers[1].bottom = 1000 * millimeter
+  days = stormy(0, 14, Damage { leaves: 50 * percent })
+  expect assess(deeper, sample_crop(), days).losses == losses_of(days)
 }
 
 test "a season that ends a day early is refused, unless that's what was asked for" {
