@@ -1,9 +1,10 @@
 // What a farmer or an insurer would object to, tried by assessing one field in two ways.
 
-import /hailtwin { Assessment }
+import /hailtwin { Assessment, Field }
 import /src/hail { Damage }
 import /src/season { Day }
-import /src/units { whole }
+import /src/soil { Layer, Soil }
+import /src/units { Depth, whole }
 import ./cases { Case, draw_case }
 
 fn assessed(case: Case, days: [Day]) -> Assessment {
@@ -51,6 +52,24 @@ test "dead plants give nothing, and hail is charged with all that the twin gave"
   assessment = assessed(case, days)
   expect assessment.harvests.actual == 0
   expect assessment.losses.hail == assessment.harvests.without_hail
+}
+
+// Returns the same case with nothing but rock below `depth`.
+fn on_bedrock(case: Case, depth: Depth) -> Case {
+  var layers = List<Layer>()
+  for layer in case.field.soil.layers {
+    layers.push(Layer { ..layer, bottom: min(layer.bottom, depth) })
+    if layer.bottom >= depth { break }
+  }
+
+  Case { ..case, field: Field { ..case.field, soil: Soil { ..case.field.soil, layers } } }
+}
+
+test "the soil below the deepest roots changes no harvest" (seed: u64) {
+  case = draw_case(seed)
+  deepest = case.crop.stages.map(stage => stage.root_depth).max() else panic("a crop has stages")
+  shallow = on_bedrock(case, deepest)
+  expect assessed(case, case.days).harvests == assessed(shallow, case.days).harvests
 }
 
 // These days aren't believable: they reach the ends of every range.
