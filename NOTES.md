@@ -25,6 +25,7 @@
 5. Hail isn't blamed if there was none, and dry weather isn't blamed if the crop never went short.
 6. Leaves only grow back at a stage that allows it, and dead plants stay dead.
 7. No water appears in the soil, or vanishes from it, without being reported.
+8. Soil that lies below my crop's deepest roots makes no difference to any harvest.
 
 ## Other rules
 - Neither hail nor drought changes the pace of the stages, so all four twins share a stage.

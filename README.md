@@ -38,6 +38,8 @@ Those tables are made up, so use your own. dist/c/hailtwin.h describes every fie
 
 - `days` runs from sowing to harvest. Each has its weather, and its hail damage, which is zero on
   most days.
+- Each day's `water` is for the layers in the result's `soil`. Those are yours, except that a layer
+  which goes on below the crop's deepest roots is cut in two there, so there may be one more.
 - Every number is an integer. Multiply by `hailtwin_percent`, `hailtwin_degree` (Celsius, or
   degree-days) or `hailtwin_millimeter`. Areas are in square meters, and yields in kg per hectare.
 - **Call inside `hailtwin_TRY`.** A number that's out of range or a table that's out of order then
@@ -85,6 +87,8 @@ All of this holds for every input that the library accepts.
   except that on the first day, this isn't proved if a layer was sown above its field capacity.
 - No layer ends a day above its field capacity, or is dried below its wilting point. The soil never
   loses more to the sun than the day's evaporation.
+- Roots take no water from below the deepest that the crop's table gives them. Cutting a layer
+  there doesn't change what the soil is made of at any depth.
 - The water supply of the field and of its undamaged twin is what the roots took over what the crop
   needed, to within a micrometer of water. It's 100% just when they took all of it, or none was
   needed, as by a ripe crop.

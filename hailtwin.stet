@@ -24,6 +24,9 @@ pub data Field {
 }
 
 pub data Assessment {
+  // The layers that each day's `water` is in. They're the field's, except that one which goes on
+  // below the crop's deepest roots is cut in two there.
+  soil: Soil,
   // One report for each day that was given.
   days: List<DayReport>,
   harvests: Twins<Kilograms>,
@@ -52,10 +55,11 @@ export fn assess(field: Field, crop: Crop, days: [Day]) -> Assessment fails NotR
 export fn assess_so_far(field: Field, crop: Crop, days: [Day]) -> Assessment {
   spec harvests = result.harvests
   spec losses = result.losses
-  spec at_end = season.eve_of(result.days.size, result.days, field.soil).twins
+  spec at_end = season.eve_of(result.days.size, result.days, result.soil).twins
 
-  // The claims on `grow` are about these reports.
-  claim result.days == season.grow(field.soil, crop, days)
+  // The claims on `grow` are about these reports, and those on `cut_at` are about this soil.
+  claim result.days == season.grow(result.soil, crop, days)
+  claim result.soil == field.soil.cut_at(crop.deepest_roots())
 
   // Each harvest is its own twin's, as that twin stood on the last day.
   claim field.yields(at_end.actual, harvests.actual)
@@ -71,14 +75,16 @@ export fn assess_so_far(field: Field, crop: Crop, days: [Day]) -> Assessment {
   // No cause is blamed that wasn't there, or for more than the field could have given.
   claim if season.is_hail_free(days) { losses.hail == 0 and losses.shared == 0 }
   claim if season.is_never_short(result.days) { losses.drought == 0 }
-  claim if season.got_all_it_needed(result.days, days, field.soil, crop) { losses.drought == 0 }
+  claim if season.got_all_it_needed(result.days, days, result.soil, crop) { losses.drought == 0 }
   claim if days.all(day => day.weather.evaporation == 0) { losses.drought == 0 }
   claim 0 <= losses.drought <= losses.total and losses.hail <= losses.total
   claim harvests.without_either <= field.expected_harvest()
   claim if ripens(crop, result.days) { harvests.without_either == field.expected_harvest() }
 
-  reports = season.grow(field.soil, crop, days)
-  last = reports.last() else DayReport.at_sowing(field.soil)
+  // Water spreads evenly through a layer, so roots that ended inside one would drain all of it.
+  soil = field.soil.cut_at(crop.deepest_roots())
+  reports = season.grow(soil, crop, days)
+  last = reports.last() else DayReport.at_sowing(soil)
   weighed = Twins<Kilograms> {
     actual: field.harvest(last.twins.actual),
     without_hail: field.harvest(last.twins.without_hail),
@@ -90,7 +96,7 @@ export fn assess_so_far(field: Field, crop: Crop, days: [Day]) -> Assessment {
   proof no_twin_does_better(field, last.twins.without_either, last.twins.without_drought)
   proof no_twin_does_better(field, last.twins.without_drought, last.twins.actual)
 
-  Assessment { days: reports, harvests: weighed, losses: loss.split(weighed) }
+  Assessment { soil, days: reports, harvests: weighed, losses: loss.split(weighed) }
 }
 
 // Returns a twin's harvest, rounded down.

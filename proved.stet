@@ -24,9 +24,9 @@ pub proof fn the_twin_is_a_season_without_hail(field: Field, crop: Crop, days: [
   claim stormy.losses.hail == spared.harvests.actual - stormy.harvests.actual
 
   prove every n in 0..=days.size {
-    agree(eve_of(n, stormy.days, field.soil), eve_of(n, spared.days, field.soil))
+    agree(eve_of(n, stormy.days, stormy.soil), eve_of(n, spared.days, spared.soil))
   } by {
-    hail_never_reaches_the_twins(field.soil, crop, days, calm, n)
+    hail_never_reaches_the_twins(stormy.soil, crop, days, calm, n)
   }
 }
 
@@ -65,7 +65,7 @@ pub proof fn the_watered_twin_is_a_season_without_drought(
 
   claim if is_never_short(wet.days) { dry.harvests.without_drought == wet.harvests.actual }
 
-  water_never_reaches_the_watered_twin(field.soil, wet_soil, crop, days, wet_days, days.size)
+  water_never_reaches_the_watered_twin(dry.soil, wet.soil, crop, days, wet_days, days.size)
 }
 
 spec fn has_same_warmth_and_hail(days: [Day], others: [Day]) -> Bool {

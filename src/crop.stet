@@ -64,6 +64,14 @@ pub fn Crop.ripe_at(self) -> Warmth {
   @stages[@stages.size - 1].ends_at
 }
 
+pub fn Crop.deepest_roots(self) -> Depth {
+  claim every stage in @stages { stage.root_depth <= result }
+  claim any stage in @stages { stage.root_depth == result }
+
+  deepest = @stages.max_by(stage => stage.root_depth) else panic("a crop has stages")
+  deepest.root_depth
+}
+
 // Returns a day's growing degree-days, rounded down, so that no stage is reached before its warmth.
 pub fn Crop.warmth_of(self, weather: Weather) -> Warmth {
   spec twice_the_mean = @useful_degrees(weather.low) + @useful_degrees(weather.high)
@@ -94,6 +102,7 @@ pub data Shape { yield_built: Share, cover: Share, root_depth: Depth }
 
 pub fn Crop.shape_at(self, warmth: Warmth) -> Shape {
   proved require warmth <= @ripe_at()
+  claim result.root_depth <= @deepest_roots()
   claim if warmth == 0 { result == Shape { yield_built: 0, cover: 0, root_depth: 0 } }
   claim every stage in @stages {
     if warmth == stage.ends_at {

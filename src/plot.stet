@@ -52,6 +52,7 @@ pub fn Condition.grown(
   claim soil.holds(result.water)
   claim result.water.sum() + result.flows.total() == @water.sum() + weather.rain
   claim soil.explains(result.flows, @water, result.water, weather.rain)
+  claim soil.is_untapped_below(growth.root_depth, @water, result.water)
   claim result.flows.evaporation <= weather.evaporation
   claim @yield_built <= result.yield_built <= @yield_built + growth.yield_gain
   claim result.yield_kept <= @yield_kept and result.plants == @plants

@@ -1,6 +1,6 @@
 // Grows a field and its twins side by side, from sowing to harvest.
 
-import ./crop { Crop, Stage }
+import ./crop { Crop }
 import ./hail { Damage }
 import ./plot { Condition }
 import ./soil { Soil, is_supply }
@@ -160,16 +160,15 @@ spec fn all_of(twins: Twins<Condition>) -> [Condition; 4] {
 
 // How every day's report relates to the one before it.
 pub spec fn DayReport.follows(self, eve: DayReport, day: Day, soil: Soil, crop: Crop) -> Bool {
-  stage = crop.stages[@stage]
   @warmth == min(eve.warmth + crop.warmth_of(day.weather), crop.ripe_at())
     and @stage >= eve.stage
-    and @hail_harm == stage.charts.harm(day.hail)
+    and @hail_harm == crop.stages[@stage].charts.harm(day.hail)
     and is_charged(@hail_harm, @twins, eve.twins)
     and is_watered(@twins, eve, day, crop)
-    and twin_follows(@twins.actual, eve.twins.actual, day, soil, stage)
-    and twin_follows(@twins.without_hail, eve.twins.without_hail, day, soil, stage)
-    and twin_follows(@twins.without_drought, eve.twins.without_drought, day, soil, stage)
-    and twin_follows(@twins.without_either, eve.twins.without_either, day, soil, stage)
+    and twin_follows(@twins.actual, eve.twins.actual, day, soil, crop, @stage)
+    and twin_follows(@twins.without_hail, eve.twins.without_hail, day, soil, crop, @stage)
+    and twin_follows(@twins.without_drought, eve.twins.without_drought, day, soil, crop, @stage)
+    and twin_follows(@twins.without_either, eve.twins.without_either, day, soil, crop, @stage)
 }
 
 // Both damaged twins lose `harm` for good. The rainfed one may also lose some to drought.
@@ -195,13 +194,21 @@ spec fn is_watered(twins: Twins<Condition>, eve: DayReport, day: Day, crop: Crop
     }
 }
 
-spec fn twin_follows(twin: Condition, eve: Condition, day: Day, soil: Soil, stage: Stage) -> Bool {
+spec fn twin_follows(
+  twin: Condition,
+  eve: Condition,
+  day: Day,
+  soil: Soil,
+  crop: Crop,
+  stage: Size,
+) -> Bool {
   twin.water.sum() + twin.flows.total() == eve.water.sum() + day.weather.rain
     and soil.explains(twin.flows, eve.water, twin.water, day.weather.rain)
+    and soil.is_untapped_below(crop.deepest_roots(), eve.water, twin.water)
     and twin.flows.evaporation <= day.weather.evaporation
     and twin.plants <= eve.plants
     and twin.yield_kept <= eve.yield_kept
-    and (twin.leaves <= eve.leaves or stage.regrowth > 0)
+    and (twin.leaves <= eve.leaves or crop.stages[stage].regrowth > 0)
 }
 
 // Each twin is grown from its own eve by the same rules, so it can only differ from the others in

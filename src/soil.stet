@@ -74,6 +74,32 @@ pub spec fn Soil.explains(self, flows: Flows, before: [Depth], after: [Depth], r
     }
 }
 
+// Says that the layers that lie wholly below `depth` lost only what they couldn't hold. The first
+// layer is left out, since the sun dries it.
+pub spec fn Soil.is_untapped_below(self, depth: Int, before: [Depth], after: [Depth]) -> Bool {
+  before.size == @layers.size and after.size == @layers.size and every i in 1..after.size {
+    if @top(i) >= depth { after[i] >= min(before[i], @full(i)) }
+  }
+}
+
+// Says that no layer is partly above `depth` and partly below it.
+pub spec fn Soil.is_cut_at(self, depth: Int) -> Bool {
+  every i, layer in @layers { layer.bottom <= depth or @top(i) >= depth }
+}
+
+// Says that two soils end at the same depth, and are made of the same stuff all the way down.
+pub spec fn Soil.is_same_ground(self, other: Soil) -> Bool {
+  @intake == other.intake
+    and @top(@layers.size) == other.top(other.layers.size)
+    and every i, layer in @layers {
+      every j, beside in other.layers {
+        if @top(i) < beside.bottom and other.top(j) < layer.bottom {
+          layer == Layer { ..beside, bottom: layer.bottom }
+        }
+      }
+    }
+}
+
 // Only the soil at sowing can be wetter than this.
 spec fn Soil.is_drained(self, water: [Depth]) -> Bool {
   water.size == @layers.size and every i in 0..water.size { water[i] <= @full(i) }
@@ -107,6 +133,19 @@ spec fn Soil.capacity(self, count: Int) -> Int {
   if count <= 0 { 0 } else { @capacity(count - 1) + @full(count - 1) }
 }
 
+// Returns this soil, with any layer that spans `depth` cut in two there.
+pub fn Soil.cut_at(self, depth: Depth) -> Soil {
+  claim result.is_cut_at(depth) and result.is_same_ground(self)
+  claim if @is_cut_at(depth) { result == self }
+
+  i = @layers.find_where(layer => layer.bottom > depth) else return self
+  if @top(i) == depth { return self }
+
+  var layers = copy @layers
+  layers.insert(i, Layer { ..@layers[i], bottom: depth })
+  Soil { layers, intake: @intake }
+}
+
 pub fn Soil.water_at_sowing(self) -> List<Depth> {
   claim @holds(result)
 
@@ -121,6 +160,7 @@ pub fn Soil.pass_day(self, before: [Depth], demand: Demand) -> SoilDay {
   claim @holds(result.water)
   claim result.water.sum() + result.flows.total() == before.sum() + demand.rain
   claim @explains(result.flows, before, result.water, demand.rain)
+  claim @is_untapped_below(demand.root_depth, before, result.water)
   claim result.flows.evaporation <= demand.evaporation
   claim is_supply(result.supply, result.flows.uptake, demand.uptake)
 
@@ -175,6 +215,10 @@ fn Soil.drink(self, edit water: List<Depth>, demand: Demand) -> (Depth, Share) {
   claim water.sum() + result.0 == (old water).sum()
   claim @is_not_overdrawn(old water, water)
   claim every i in 0..water.size { water[i] <= (old water)[i] }
+  claim every i in 0..water.size {
+    if @top(i) >= demand.root_depth { water[i] == (old water)[i] }
+  }
+
   claim is_supply(result.1, result.0, demand.uptake)
 
   if demand.uptake == 0 { return (0, whole) }
@@ -183,6 +227,9 @@ fn Soil.drink(self, edit water: List<Depth>, demand: Demand) -> (Depth, Share) {
   for i in 0..@layers.size {
     invariant 0 <= total <= @top(i) and 0 <= when_full <= @top(i)
     invariant reachable.size == i and every j in 0..i { reachable[j] <= @available(j, water[j]) }
+    invariant every j in 0..i {
+      if @top(j) >= demand.root_depth { reachable[j] == 0 }
+    }
 
     rooted = @rooted(i, demand.root_depth)
     reachable.push(portion(@available(i, water[i]), rooted))

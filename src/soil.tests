@@ -19,6 +19,20 @@ test "a layer's water at sowing is its moisture times its thickness" {
   expect sample_soil().water_at_sowing() == [30_000, 90_000]
 }
 
+// Returns where the sample's layers end once it's cut, in millimeters.
+fn bottoms_after_cut(depth_mm: Int) -> List<Int> {
+  sample_soil().cut_at(depth_mm * millimeter).layers.map(layer => layer.bottom / millimeter)
+}
+
+test bottoms_after_cut {
+  0   => [100, 400]
+  60  => [60, 100, 400]
+  100 => [100, 400]
+  250 => [100, 250, 400]
+  400 => [100, 400]
+  900 => [100, 400]
+}
+
 test "rain fills the top layer first" {
   day = day_from(20, 40, Demand { ..still, rain: 25 * millimeter })
   expect day.water == [30_000, 55_000] and day.flows.drainage == 0

@@ -6,7 +6,6 @@ import /src/crop { Crop }
 import /src/hail { Chart }
 import /src/plot { Condition }
 import /src/season { Day, DayReport, Twins }
-import /src/soil { Soil }
 import ./cases { Case, draw_case, draw_uneven_case }
 
 // Shares are fractions here, water is in millimeters and warmth is in degree-days.
@@ -34,19 +33,24 @@ fn fraction(share: Int) -> F64 { F64(share) / 1e9 }
 fn mm(depth: Int) -> F64 { F64(depth) / 1000.0 }
 fn degrees(hundredths: Int) -> F64 { F64(hundredths) / 100.0 }
 
-fn buckets_of(soil: Soil) -> List<Bucket> {
-  var buckets = List<Bucket>(), top = 0.0
-  for layer in soil.layers {
-    thickness = mm(layer.bottom) - top
-    buckets.push(Bucket {
-      top,
-      thickness,
-      dry: thickness * fraction(layer.wilting_point),
-      full: thickness * fraction(layer.field_capacity),
-      at_sowing: thickness * fraction(layer.moisture),
-    })
+// A bucket ends wherever a layer does, and where the deepest roots do.
+fn buckets_of(case: Case) -> List<Bucket> {
+  var buckets = List<Bucket>(), top = 0, roots = 0
+  for stage in case.crop.stages { roots = max(roots, stage.root_depth) }
+  for layer in case.field.soil.layers {
+    for bottom in [min(roots, layer.bottom), layer.bottom] {
+      if bottom <= top { continue }
+      thickness = mm(bottom - top)
+      buckets.push(Bucket {
+        top: mm(top),
+        thickness,
+        dry: thickness * fraction(layer.wilting_point),
+        full: thickness * fraction(layer.field_capacity),
+        at_sowing: thickness * fraction(layer.moisture),
+      })
 
-    top += thickness
+      top = bottom
+    }
   }
 
   buckets
@@ -79,12 +83,12 @@ fn plain_season(case: Case, has_hail: Bool, has_drought: Bool) -> List<Plain> {
 }
 
 fn plain_sowing(case: Case) -> Plain {
-  Plain { water: buckets_of(case.field.soil).map(bucket => bucket.at_sowing) }
+  Plain { water: buckets_of(case).map(bucket => bucket.at_sowing) }
 }
 
 fn plain_day(case: Case, eve: Plain, day: Day, has_hail: Bool, has_drought: Bool) -> Plain {
   crop = case.crop
-  buckets = buckets_of(case.field.soil)
+  buckets = buckets_of(case)
   yields = crop.stages.map(stage => (degrees(stage.ends_at), fraction(stage.yield_built)))
   covers = crop.stages.map(stage => (degrees(stage.ends_at), fraction(stage.cover)))
   depths = crop.stages.map(stage => (degrees(stage.ends_at), mm(stage.root_depth)))

@@ -80,6 +80,21 @@ static void test_dry_soil_that_is_never_asked_for_water(void) {
   hailtwin_drop_Assessment(&result.ok);
 }
 
+// The maize's roots stop at 1200 mm, so the result has a fourth layer, which stays as it was sown.
+static void test_a_layer_that_goes_on_below_the_roots(void) {
+  Claim claim;
+  fill_claim(&claim, 0);
+  claim.layers[2].bottom = MM(2000);
+
+  hailtwin_AssessmentOrNotRipe result = assess(&claim, season_days);
+  assert(result.kind == hailtwin_AssessmentOrNotRipe_ok);
+  hailtwin_LayerList layers = result.ok.soil.layers;
+  assert(layers.size == 4 && layers.data[2].bottom == MM(1200) && layers.data[3].bottom == MM(2000));
+  hailtwin_IntList water = result.ok.days.data[season_days - 1].twins.actual.water;
+  assert(water.size == 4 && water.data[3] == MM(800) * 28 / 100);
+  hailtwin_drop_Assessment(&result.ok);
+}
+
 static void expect_both_calls_refuse(const Claim *claim, const char *reason) {
   hailtwin_Heap heap = {0};
   assert(hailtwin_TRY(&heap, assess(claim, season_days)) == hailtwin_PANICKED);
@@ -212,6 +227,7 @@ int main(void) {
   test_a_wet_year();
   test_an_unfinished_season();
   test_dry_soil_that_is_never_asked_for_water();
+  test_a_layer_that_goes_on_below_the_roots();
   test_bad_data();
   test_memory();
   test_threads_share_tables();
