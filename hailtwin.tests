@@ -28,6 +28,13 @@ test "in a wet year the whole loss is the hail's" {
   expect losses_of(days) == Losses { total: 5950, hail: 5950, drought: 0, shared: 0 }
 }
 
+test "nothing is lost to dry weather if it pours every day, even on a thin topsoil" {
+  // This topsoil offers 6 mm, and the sun takes most of that while the ground is bare.
+  var field = hectare()
+  field.soil.layers[0].bottom = 30 * millimeter
+  expect assess(field, sample_crop(), mild_season(20)).losses.drought == 0
+}
+
 test "with no hail the whole loss is the drought's" {
   losses = losses_of(mild_season(0))
   expect losses.total > 0 and losses.drought == losses.total
