@@ -59,6 +59,10 @@ pub fn Condition.grown(
   claim result.leaves >= @leaves and if growth.regrowth == 0 { result.leaves == @leaves }
   claim if result.water_supply == whole { result.yield_kept == @yield_kept }
   claim if watering is :watered { result.water_supply == whole }
+  claim if soil.has_plenty(@water, weather.rain, growth.root_depth, @need(weather, growth)) {
+    result.water_supply == whole
+  }
+
   claim result.flows.uptake <= @need(weather, growth)
   claim if watering is :rainfed {
     is_supply(result.water_supply, result.flows.uptake, @need(weather, growth))

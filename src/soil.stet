@@ -100,6 +100,19 @@ pub spec fn Soil.is_same_ground(self, other: Soil) -> Bool {
     }
 }
 
+// Says that a day's rain fills every layer, and that the roots then reach at least `need` of water.
+pub spec fn Soil.has_plenty(
+  self,
+  before: [Depth],
+  rain: Int,
+  root_depth: Depth,
+  need: Int,
+) -> Bool {
+  @is_drained(before)
+    and before.sum() + min(rain, @intake) >= @capacity(@layers.size)
+    and need <= @root_zone(@layers.size, root_depth)
+}
+
 // Only the soil at sowing can be wetter than this.
 spec fn Soil.is_drained(self, water: [Depth]) -> Bool {
   water.size == @layers.size and every i in 0..water.size { water[i] <= @full(i) }
@@ -133,6 +146,16 @@ spec fn Soil.capacity(self, count: Int) -> Int {
   if count <= 0 { 0 } else { @capacity(count - 1) + @full(count - 1) }
 }
 
+// Returns the water above the wilting point that roots reach in the top `count` layers, if those
+// are full.
+spec fn Soil.root_zone(self, count: Int, root_depth: Depth) -> Int {
+  require count <= @layers.size
+
+  if count <= 0 { return 0 }
+  i = count - 1
+  @root_zone(i, root_depth) + portion(@full(i) - @wilted(i), @rooted(i, root_depth))
+}
+
 // Returns this soil, with any layer that spans `depth` cut in two there.
 pub fn Soil.cut_at(self, depth: Depth) -> Soil {
   claim result.is_cut_at(depth) and result.is_same_ground(self)
@@ -163,6 +186,9 @@ pub fn Soil.pass_day(self, before: [Depth], demand: Demand) -> SoilDay {
   claim @is_untapped_below(demand.root_depth, before, result.water)
   claim result.flows.evaporation <= demand.evaporation
   claim is_supply(result.supply, result.flows.uptake, demand.uptake)
+  claim if @has_plenty(before, demand.rain, demand.root_depth, demand.uptake) {
+    result.supply == whole
+  }
 
   var water = copy before
   soaked = min(demand.rain, @intake)
@@ -298,6 +324,10 @@ fn Soil.thickness(self, i: Size) -> Depth {
 // Returns how much of a layer the roots have grown through.
 fn Soil.rooted(self, i: Size, root_depth: Depth) -> Share {
   proved require i < @layers.size
+
+  spec reached = min(root_depth, @layers[i].bottom) - min(root_depth, @top(i))
+
+  claim result * @thickness(i) <= reached * whole < (result + 1) * @thickness(i)
 
   (root_depth - @top(i)).clamp(0, @thickness(i)) * whole / @thickness(i)
 }
