@@ -39,6 +39,7 @@
 - A crop needs no water on a day with no evaporation, or if it's ripe or dead, or its table gives it
   no cover or no thirst. Otherwise it needs at least a micrometer, even with no leaves.
 - A crop that's short gets at least a micrometer less than it needs.
+- A crop can't drink more in a day than its root zone holds, however hard it rains.
 - Regrowth slows in step with the water supply.
 - A watered twin is given just what it lacks, straight to its roots. That water isn't in its soil or
   its flows.

@@ -12,14 +12,14 @@ the crop's table and the damage that was seen, and keep the policies and payment
 
 That prints the condition of 12 hectares of maize through a dry summer with one storm, and then:
 
-    Harvest                        42992 kg
-      without the hail             77452 kg
+    Harvest                        44142 kg
+      without the hail             78300 kg
       without the dry weather      66573 kg
       without either              132000 kg
-    Loss                           89008 kg
-      to hail                      34460 kg
-      to dry weather               23581 kg
-      shared                       30967 kg
+    Loss                           87858 kg
+      to hail                      34158 kg
+      to dry weather               22431 kg
+      shared                       31269 kg
 
 The **hail** loss is what the field would have gained without the hail, in the same weather. The
 **dry-weather** loss is what it would have gained with enough water, after the same hail. The
@@ -51,8 +51,8 @@ Those tables are made up, so use your own. dist/c/hailtwin.h describes every fie
 ## How a day goes
 
 1. The day's degree-days move the crop through its stages.
-2. Rain runs off, or fills the soil from the top and drains from the bottom. The sun dries the bare
-   part of the top layer, and roots drink from the layers that they've reached.
+2. Rain runs off, or fills the soil from the top and drains from the bottom. Roots drink from the
+   layers that they've reached, and then the sun dries the bare part of the top layer.
 3. The crop earns its table's yield for the day, scaled by its leaves and its water supply. A
    shortage does lasting harm at sensitive stages. Leaves regrow if the stage allows it.
 4. Hail strips leaves and kills plants, and does the lasting harm that the stage's charts give.
@@ -83,8 +83,10 @@ All of this holds for every input that the library accepts.
 **Water**
 - In each twin, the day's rain equals the change in soil water plus runoff, drainage, evaporation
   and uptake.
-- Runoff is the rain beyond the soil's intake. Drainage is what the soil then had no room for,
-  except that on the first day, this isn't proved if a layer was sown above its field capacity.
+- Runoff is the rain beyond the soil's intake. Drainage is what the soil then had no room for.
+- On a day when the rain fills the soil, the crop isn't short, unless it needs more than its whole
+  root zone holds. This and the drainage aren't proved for the first day, if a layer was sown above
+  its field capacity.
 - No layer ends a day above its field capacity, or is dried below its wilting point. The soil never
   loses more to the sun than the day's evaporation.
 - Roots take no water from below the deepest that the crop's table gives them. Cutting a layer
@@ -114,7 +116,7 @@ Nothing overflows or indexes out of range.
 The proofs stop short of these amounts:
 
 - The soil's water at sowing, how much the sun takes, and which layers the water ends up in.
-- How much of its need the roots can get. So it's only tested that a crop in moist soil isn't short.
+- How much of its need the roots can get from soil that isn't full.
 - Cover, root depth and yield between the ends of the crop's stages. At the ends, they're proved to
   be the table's.
 - How far missing leaves and a shortage slow growth, how much harm a shortage does, and how fast

@@ -35,7 +35,9 @@ test "a watered crop never goes short, and takes no more from its soil" {
 test "missing leaves slow growth, save water and bare the soil" {
   next = day_after(100, Condition { ..moist(), leaves: 40 * percent }, :rainfed)
   expect next.yield_built == 12 * percent / 10
-  expect next.flows.uptake == 2000 and next.flows.evaporation == 3000
+
+  // The roots take 0.5 of the topsoil's 20 mm, so the sun gets 97.5 percent of its 3 mm.
+  expect next.flows.uptake == 2000 and next.flows.evaporation == 2925
 }
 
 test "a thin stand drinks less" {

@@ -118,6 +118,10 @@ spec fn Soil.is_drained(self, water: [Depth]) -> Bool {
   water.size == @layers.size and every i in 0..water.size { water[i] <= @full(i) }
 }
 
+spec fn Soil.is_full(self, water: [Depth]) -> Bool {
+  water.size == @layers.size and every i in 0..water.size { water[i] == @full(i) }
+}
+
 spec fn Soil.is_not_overdrawn(self, before: [Depth], after: [Depth]) -> Bool {
   before.size == @layers.size
     and after.size == @layers.size
@@ -177,7 +181,8 @@ pub fn Soil.water_at_sowing(self) -> List<Depth> {
   water
 }
 
-// Rain soaks in, then the sun dries the surface, and then the roots drink.
+// Rain soaks in, then the roots drink, and then the sun dries the surface. If the sun came first,
+// it could empty a thin topsoil, and leave a seedling short on a day of rain.
 pub fn Soil.pass_day(self, before: [Depth], demand: Demand) -> SoilDay {
   proved require @holds(before)
   claim @holds(result.water)
@@ -193,12 +198,12 @@ pub fn Soil.pass_day(self, before: [Depth], demand: Demand) -> SoilDay {
   var water = copy before
   soaked = min(demand.rain, @intake)
   drainage = @soak(edit water, soaked)
+  (uptake, crop_supply) = @drink(edit water, demand)
 
   surface = @available(0, water[0])
   evaporation = portion(demand.evaporation, supply(surface, @offer(0), demand.evaporation))
   water[0] -= evaporation
 
-  (uptake, crop_supply) = @drink(edit water, demand)
   flows = Flows { runoff: demand.rain - soaked, drainage, evaporation, uptake }
   SoilDay { water, flows, supply: crop_supply }
 }
@@ -213,6 +218,10 @@ fn Soil.soak(self, edit water: List<Depth>, rain: DailyWater) -> Size {
     result == max((old water).sum() + rain - @capacity(@layers.size), 0)
   }
 
+  claim if @is_drained(old water) and (old water).sum() + rain >= @capacity(@layers.size) {
+    @is_full(water)
+  }
+
   var sinking: Int = rain
   for i, layer in @layers {
     invariant 0 <= sinking <= rain + @top(i)
@@ -224,6 +233,10 @@ fn Soil.soak(self, edit water: List<Depth>, rain: DailyWater) -> Size {
     invariant if @is_drained(old water) {
       (old water)[..i].sum() <= @capacity(i)
         and sinking == max((old water)[..i].sum() + rain - @capacity(i), 0)
+    }
+
+    invariant if @is_drained(old water) and (old water)[..i].sum() + rain >= @capacity(i) {
+      every j in 0..i { water[j] == @full(j) }
     }
 
     arrived = water[i] + sinking
@@ -246,6 +259,9 @@ fn Soil.drink(self, edit water: List<Depth>, demand: Demand) -> (Depth, Share) {
   }
 
   claim is_supply(result.1, result.0, demand.uptake)
+  claim if @is_full(old water) and demand.uptake <= @root_zone(@layers.size, demand.root_depth) {
+    result.1 == whole
+  }
 
   if demand.uptake == 0 { return (0, whole) }
 
@@ -255,6 +271,10 @@ fn Soil.drink(self, edit water: List<Depth>, demand: Demand) -> (Depth, Share) {
     invariant reachable.size == i and every j in 0..i { reachable[j] <= @available(j, water[j]) }
     invariant every j in 0..i {
       if @top(j) >= demand.root_depth { reachable[j] == 0 }
+    }
+
+    invariant if @is_full(water) {
+      total == when_full and total == @root_zone(i, demand.root_depth)
     }
 
     rooted = @rooted(i, demand.root_depth)

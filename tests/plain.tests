@@ -120,10 +120,12 @@ fn plain_day(case: Case, eve: Plain, day: Day, has_hail: Bool, has_drought: Bool
   need = if full_need * now.plants > 0.0 { max(full_need * stand, mm(1)) } else { 0.0 }
   rain = mm(min(day.weather.rain, case.field.soil.intake))
   now.runoff = mm(day.weather.rain) - rain
-  now.wet_and_dry(buckets, rain, sun * (1.0 - full_cover * stand))
+  now.wet(buckets, rain)
   if need > 0.0 {
     now.drink(buckets, crop, read_line(depths, now.warmth), need)
   }
+
+  now.dry(buckets[0], sun * (1.0 - full_cover * stand))
 
   if not has_drought { (now.supply, now.supply_tolerance) = (1.0, 0.0) }
 
@@ -145,16 +147,18 @@ fn plain_day(case: Case, eve: Plain, day: Day, has_hail: Bool, has_drought: Bool
   now
 }
 
-fn Plain.wet_and_dry(edit self, buckets: [Bucket], rain: F64, sun: F64) {
+fn Plain.wet(edit self, buckets: [Bucket], rain: F64) {
   @water[0] += rain
   for i, bucket in buckets {
     spill = max(@water[i] - bucket.full, 0.0)
     @water[i] -= spill
     if i + 1 < @water.size { @water[i + 1] += spill } else { @drainage = spill }
   }
+}
 
-  spare = max(@water[0] - buckets[0].dry, 0.0)
-  @evaporation = min(sun * spare / (buckets[0].full - buckets[0].dry), spare)
+fn Plain.dry(edit self, surface: Bucket, sun: F64) {
+  spare = max(@water[0] - surface.dry, 0.0)
+  @evaporation = min(sun * spare / (surface.full - surface.dry), spare)
   @water[0] -= @evaporation
 }
 
