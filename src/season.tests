@@ -53,6 +53,15 @@ test "regrowth stops short when the stage that allows it ends" {
   expect struck_on(6, rain_mm: 5)[29].twins.actual.leaves == 70 * percent
 }
 
+test "a field with no plants left grows no leaves, and earns nothing more" {
+  var days = mild_season(5)
+  days[2].hail = Damage { leaves: whole, plants: whole }
+  twins = grow(sample_soil(), sample_crop(), days)[29].twins
+  for dead in [twins.actual, twins.without_drought] {
+    expect dead.leaves == 0 and dead.yield_built == 6 * percent
+  }
+}
+
 test "a frost holds the crop at its stage" {
   var days = mild_season(5)
   for edit day in days[10..] {
