@@ -57,6 +57,10 @@ pub fn Condition.grown(
   claim @yield_built <= result.yield_built <= @yield_built + growth.yield_gain
   claim result.yield_kept <= @yield_kept and result.plants == @plants
   claim result.leaves >= @leaves and if growth.regrowth == 0 { result.leaves == @leaves }
+  claim if @plants == 0 {
+    result.leaves == @leaves and result.yield_built == @yield_built
+  }
+
   claim if result.water_supply == whole { result.yield_kept == @yield_kept }
   claim if watering is :watered { result.water_supply == whole }
   claim if soil.has_plenty(@water, weather.rain, growth.root_depth, @need(weather, growth)) {

@@ -207,6 +207,9 @@ spec fn twin_follows(
     and soil.is_untapped_below(crop.deepest_roots(), eve.water, twin.water)
     and twin.flows.evaporation <= day.weather.evaporation
     and twin.plants <= eve.plants
+    and (if eve.plants == 0 {
+      twin.leaves <= eve.leaves and twin.yield_built == eve.yield_built
+    })
     and twin.yield_kept <= eve.yield_kept
     and (twin.leaves <= eve.leaves or crop.stages[stage].regrowth > 0)
 }
