@@ -78,7 +78,8 @@ All of this holds for every input that the library accepts.
 - A storm's lasting harm comes from that stage's charts, read along the straight line between their
   points. Each kind of damage takes its share of what the others left, to within a billionth.
 - A storm takes just its shares of the leaves, the plants and the harvest, from both damaged twins.
-- Leaves never increase on a day whose stage forbids regrowth, and dead plants never come back.
+- Leaves never increase on a day whose stage forbids regrowth, and dead plants never come back. A
+  field with no plants left grows no leaves, and earns no more yield.
 
 **Water**
 - In each twin, the day's rain equals the change in soil water plus runoff, drainage, evaporation

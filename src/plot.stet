@@ -78,11 +78,13 @@ pub fn Condition.grown(
     :watered => whole
   }
 
+  // Missing plants don't slow growth while any are left, since the loss chart has charged for them.
+  pace: Share = if @plants == 0 { 0 } else { supply }
+
   Condition {
-    leaves: min(@leaves + portion(growth.regrowth, supply), whole),
+    leaves: min(@leaves + portion(growth.regrowth, pace), whole),
     plants: @plants,
-    // Missing plants don't slow this, since the loss chart has already charged for them.
-    yield_built: @yield_built + portion(portion(growth.yield_gain, @leaves), supply),
+    yield_built: @yield_built + portion(portion(growth.yield_gain, @leaves), pace),
     yield_kept: portion(@yield_kept, whole - portion(growth.drought_harm, whole - supply)),
     water_supply: supply,
     water: day.water,
@@ -149,7 +151,10 @@ fn Condition.cover(self, growth: Growth) -> Share {
 }
 
 pub spec fn Condition.is_no_better_than(self, other: Condition) -> Bool {
-  @leaves <= other.leaves and @yield_built <= other.yield_built and @yield_kept <= other.yield_kept
+  @leaves <= other.leaves
+    and @plants <= other.plants
+    and @yield_built <= other.yield_built
+    and @yield_kept <= other.yield_kept
 }
 
 pub proof fn watering_never_hurts(

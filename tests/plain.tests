@@ -130,10 +130,12 @@ fn plain_day(case: Case, eve: Plain, day: Day, has_hail: Bool, has_drought: Bool
   if not has_drought { (now.supply, now.supply_tolerance) = (1.0, 0.0) }
 
   gained = now.warmth - eve.warmth
-  now.built += (read_line(yields, now.warmth) - read_line(yields, eve.warmth)) * now.leaves
-    * now.supply
   now.kept *= 1.0 - fraction(stage.drought_harm) * gained * (1.0 - now.supply)
-  now.leaves = min(now.leaves + fraction(stage.regrowth) * gained * now.supply, 1.0)
+  if now.plants > 0.0 {
+    now.built += (read_line(yields, now.warmth) - read_line(yields, eve.warmth)) * now.leaves
+      * now.supply
+    now.leaves = min(now.leaves + fraction(stage.regrowth) * gained * now.supply, 1.0)
+  }
 
   escaped = spared(stage.charts.leaves, day.hail.leaves)
     * spared(stage.charts.plants, day.hail.plants) * spared(stage.charts.grain, day.hail.grain)
