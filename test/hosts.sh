@@ -20,9 +20,11 @@ season=hosts/c/dry-summer.txt
 diff hosts/c/dry-summer.expected "$work/report"
 
 # Expects the season, changed by a sed command, to be refused with a message and no report.
+# An @ stands for a zero byte.
 refuses() {
   status=0
-  sed "$1" $season | "$work/adjust" > "$work/report" 2> "$work/message" || status=$?
+  sed "$1" $season | tr @ '\000' | "$work/adjust" > "$work/report" 2> "$work/message" ||
+    status=$?
   if [ $status -ne 1 ] || [ -s "$work/report" ] || ! grep -qF "$2" "$work/message"; then
     echo "after '$1', expected '$2', but it exited with $status and said: $(cat "$work/message")"
     exit 1
@@ -37,5 +39,6 @@ refuses '5s/.*/10 20 nan 4/' 'line 5: expected 4 or 7 numbers'
 refuses '5s/.*/10 20 1e30 4/' 'line 5: expected 4 or 7 numbers'
 refuses '5s/.*/-9999 20 0 4/' "isn't a valid Temperature"
 refuses '5s/.*/10 20 0 4 101 0 0/' "isn't a valid Share"
+refuses '78s/ 55/@55/' 'line 78: has a zero byte'
 refuses '100,$d' "the crop isn't ripe"
 refuses 'd' 'it has had 0 of 1450 degree-days'
