@@ -42,3 +42,12 @@ refuses '5s/.*/10 20 0 4 101 0 0/' "isn't a valid Share"
 refuses '78s/ 55/@55/' 'line 78: has a zero byte'
 refuses '100,$d' "the crop isn't ripe"
 refuses 'd' 'it has had 0 of 1450 degree-days'
+
+# Zeros can land on any line, even a note, and can swallow its end and the day that follows.
+line=1
+while [ $line -lt "$(wc -l < $season)" ]; do
+  for zeros in 's/^./@/' 's/.$/@/' 'N;s/\n/@/' 'N;s/./@/g'; do
+    refuses "$line{$zeros;}" "line $line: has a zero byte"
+  done
+  line=$((line + 1))
+done
