@@ -46,10 +46,15 @@ static bool parse_day(const char *line, hailtwin_Day *day) {
 static bool read_days(hailtwin_Day **days, size_t *count) {
   char *line = NULL;
   size_t line_capacity = 0, line_number = 0, capacity = 0;
+  ssize_t length;
   const char *problem = NULL;
 
-  while (problem == NULL && getline(&line, &line_capacity, stdin) >= 0) {
+  while (problem == NULL && (length = getline(&line, &line_capacity, stdin)) >= 0) {
     line_number++;
+    if (strlen(line) != (size_t)length) {  // What follows it, such as a storm, would go unread.
+      problem = "has a zero byte";
+      break;
+    }
     if (line[0] == '#' || line[strspn(line, blanks)] == '\0') continue;
     if (*count == capacity) {
       capacity = 2 * capacity + 64;
