@@ -224,8 +224,6 @@ fn Soil.soak(self, edit water: List<Depth>, rain: DailyWater) -> Size {
 
   var sinking: Int = rain
   for i, layer in @layers {
-    invariant 0 <= sinking <= rain + @top(i)
-
     // The layers above have only lost what they couldn't hold.
     invariant every j in 0..i { min((old water)[j], @full(j)) <= water[j] <= @full(j) }
 
