@@ -1,11 +1,24 @@
 # Notes
 
 ## Open questions for the owner
+- **How should a second storm be charged?** Here each storm is read from the chart afresh, however
+  few leaves or plants were left. On the sample maize with enough rain, losing 75% of the leaves at
+  silking costs 88,642 kg in one storm, and 77,033 kg in two. Losing them all while filling costs
+  59,736 kg in one storm, and 75,574 kg if the last 5% go the next day. Even a storm on bare plants
+  is charged in full. The alternative is to read the chart at the damage so far, and charge only the
+  increase. That needs your rule for storms at different stages, and for leaves that grew back.
+- **How deep does the sun dry the soil?** Here it dries the first layer, whatever its thickness. So
+  the same loam in the sample summer loses 22,211 kg to dry weather with a first layer of 150 mm,
+  and 16,875 kg with one of 50 mm. The alternative is a drying depth that's given with the soil.
+- **Should unbelievable weather be refused?** Here a day may have up to 10 m of rain or evaporation,
+  so a file's marker for a missing reading, such as 999.9, is taken as real. One such evaporation
+  cuts the sample's hail loss from 34,158 kg to 23,648. The alternative is limits that you choose.
 - **Who bears the shared remainder?** SPEC.md doesn't say how to split a loss. Hail is charged with
   what the field would have given without it, in the weather that it really had, and dry weather
   likewise. What's left is reported as shared, and the claims program decides whether to pay it.
 - **May a loss be negative?** Here it may. Stripped plants drink less, so in a bad drought a storm
-  can leave the field better off than its twin. Cutting that to zero would break the sum.
+  can leave the field better off than its twin. Killing 40% of the sample's seedlings gains it
+  14,004 kg. Cutting that to zero would break the sum.
 - **Which stage is "reached on that day"?** The one at the end of the day, after its warmth is
   counted. A storm strikes after that day's growth.
 - **What do the insurer's loss charts include?** They're taken to hold only the lasting harm. The

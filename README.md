@@ -38,6 +38,10 @@ Those tables are made up, so use your own. dist/c/hailtwin.h describes every fie
 
 - `days` runs from sowing to harvest. Each has its weather, and its hail damage, which is zero on
   most days.
+- Fill in any missing readings first. An evaporation of 0 or 999.9 mm is taken as real.
+- The layers' thickness affects the answer. The sun dries all of the first layer and nothing below
+  it, and water spreads evenly through each. So divide every field's soil the same way, such as
+  150 mm at the top, and then no more than 300 mm at a time.
 - Each day's `water` is for the layers in the result's `soil`. Those are yours, except that a layer
   which goes on below the crop's deepest roots is cut in two there, so there may be one more.
 - Every number is an integer. Multiply by `hailtwin_percent`, `hailtwin_degree` (Celsius, or
@@ -94,7 +98,7 @@ All of this holds for every input that the library accepts.
   there doesn't change what the soil is made of at any depth.
 - The water supply of the field and of its undamaged twin is what the roots took over what the crop
   needed, to within a micrometer of water. It's 100% just when they took all of it, or none was
-  needed, as by a ripe crop.
+  needed, as by a ripe crop. Bare plants need only a micrometer, so for them that's all it says.
 - That need is the day's evaporation, times the crop's thirst, times the ground that its remaining
   leaves cover, to within two micrometers.
 
@@ -136,7 +140,9 @@ floating-point version, on generated seasons of up to 120 days, 5 layers and 6 s
 | A storm's lasting harm | Not compared | 0.000001% |
 | Harvests | 1 kg and 0.1% of the expected harvest | Only the fraction of a kilogram is dropped |
 
+It's only tested, on generated seasons, that the soil below the deepest roots changes no harvest.
 The C caller, and calls from C on several threads or with the largest claim, are only tested too.
-None of it has been compared with real harvests.
+The plain version follows the same rules as the library, so it can't show that they suit a real
+field. None of it has been compared with real harvests.
 
 Ranges and tables are checked at run time, on every call.

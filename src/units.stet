@@ -1,6 +1,7 @@
 // Every quantity is a whole number of a small unit, so a claim settles the same on any machine.
 // The ranges are wider than any real field needs. They keep the arithmetic from overflowing, and
-// refuse a weather file's marker for a missing reading, such as -9999.
+// refuse -9999, which marks a missing reading in many weather files. They don't refuse every
+// marker.
 
 // All of something, as a Share.
 export const whole = 1_000_000_000
