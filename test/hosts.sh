@@ -14,8 +14,11 @@ compile() {
 compile test_library
 "$work/test_library"
 
-compile adjust
 season=hosts/c/dry-summer.txt
+compile test_summers
+"$work/test_summers" < $season
+
+compile adjust
 "$work/adjust" < $season > "$work/report"
 diff hosts/c/dry-summer.expected "$work/report"
 

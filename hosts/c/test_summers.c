@@ -1,0 +1,147 @@
+// Tests the settlements that the owner gave for the maize in maize.h. It reads dry-summer.txt from
+// standard input. Days are counted from 1, and shares are in percent.
+#undef NDEBUG
+#include <assert.h>
+#include <math.h>
+#include <stdio.h>
+#include <string.h>
+
+#include "hailtwin.h"
+#include "maize.h"
+
+enum { summer_days = 143 };
+
+// `tolerance` is how many kilograms a summer's figures may be off by.
+typedef struct {
+  hailtwin_Day days[summer_days];
+  int64_t tolerance;
+} Summer;
+
+typedef struct {
+  int day;
+  double leaves, plants;
+} Storm;
+
+// None of these has a storm.
+static Summer dry = {.tolerance = 20}, wet = {.tolerance = 2}, rainless = {.tolerance = 20};
+
+static void read_summers(void) {
+  char line[200];
+  size_t count = 0;
+  while (fgets(line, sizeof line, stdin) != NULL) {
+    if (line[0] == '#') continue;
+    double low, high, rain, evaporation;
+    assert(count < summer_days);
+    assert(sscanf(line, "%lf %lf %lf %lf", &low, &high, &rain, &evaporation) == 4);
+    dry.days[count].weather = (hailtwin_Weather){
+        .low = llround(low * hailtwin_degree),
+        .high = llround(high * hailtwin_degree),
+        .rain = llround(rain * hailtwin_millimeter),
+        .evaporation = llround(evaporation * hailtwin_millimeter),
+    };
+    wet.days[count] = rainless.days[count] = dry.days[count];
+    wet.days[count].weather.rain = MM(20);
+    rainless.days[count].weather.rain = 0;
+    count++;
+  }
+  assert(count == summer_days);
+}
+
+// The latest settlement, and its summer's tolerance.
+static hailtwin_Assessment settled;
+static int64_t tolerance;
+
+// A storm on day 0 ends the list.
+static void settle(const hailtwin_Crop *crop, Summer summer, const Storm *storms) {
+  for (; storms->day != 0; storms++) {
+    summer.days[storms->day - 1].hail =
+        (hailtwin_Damage){.leaves = PERCENT(storms->leaves), .plants = PERCENT(storms->plants)};
+  }
+  hailtwin_AssessmentOrNotRipe result =
+      hailtwin_assess(&twelve_hectares, crop, (hailtwin_DaySlice){summer.days, summer_days});
+  assert(result.kind == hailtwin_AssessmentOrNotRipe_ok);
+  if (settled.days.size > 0) hailtwin_drop_Assessment(&settled);
+  settled = result.ok;
+  tolerance = summer.tolerance;
+}
+
+#define SETTLE(crop, summer, ...) settle(&crop, summer, (Storm[]){__VA_ARGS__, {0}})
+
+static const hailtwin_DayReport *on(int day) { return &settled.days.data[day - 1]; }
+
+static bool weighs(int64_t kilograms, int64_t expected) {
+  return expected - tolerance <= kilograms && kilograms <= expected + tolerance;
+}
+
+static bool rounds_to(int64_t share, double expected, int places) {
+  return fabs((double)share / hailtwin_percent - expected) <= 0.5 * pow(10, -places);
+}
+
+static bool harm_is(int day, double expected) { return rounds_to(on(day)->hail_harm, expected, 4); }
+
+static void test_two_storms_at_silking(void) {
+  SETTLE(maize, wet, {76, .leaves = 50}, {77, .leaves = 50});
+  assert(harm_is(76, 12) && harm_is(77, 30.1136));
+  assert(rounds_to(on(summer_days)->twins.actual.yield_kept, 61.5, 4));
+  assert(weighs(settled.losses.hail, 88347));
+
+  SETTLE(maize, wet, {76, .leaves = 75});
+  assert(rounds_to(on(summer_days)->twins.actual.yield_kept, 61.5, 4));
+  assert(weighs(settled.losses.hail, 88642));
+}
+
+static void test_a_storm_on_bare_plants(void) {
+  SETTLE(maize, wet, {90, .leaves = 100});
+  hailtwin_Assessment alone = {.harvests = settled.harvests};
+  assert(weighs(settled.losses.hail, 74626));
+
+  SETTLE(maize, wet, {90, .leaves = 100}, {91, .leaves = 100});
+  assert(harm_is(90, 25) && on(91)->hail_harm == 0);
+  assert(memcmp(&settled.harvests, &alone.harvests, sizeof alone.harvests) == 0);
+
+  SETTLE(maize, wet, {90, .leaves = 95}, {91, .leaves = 100});
+  assert(harm_is(90, 22) && harm_is(91, 3.8462) && weighs(settled.losses.hail, 74553));
+}
+
+static void test_storms_at_two_stages(void) {
+  SETTLE(maize, wet, {76, .leaves = 50}, {90, .leaves = 50});
+  assert(harm_is(90, 8.3333) && weighs(settled.losses.hail, 69786));
+
+  hailtwin_Stage stages[COUNT(maize_stages)];
+  hailtwin_Crop tender = maize;
+  tender.stages.data = memcpy(stages, maize_stages, sizeof stages);
+  stages[4].charts.leaves = (hailtwin_Chart)CHART(20, 40, 60, 80, 100, 100, 100, 100, 100, 100);
+  SETTLE(tender, wet, {76, .leaves = 50}, {90, .leaves = 10});
+  assert(on(90)->hail_harm == hailtwin_whole);
+}
+
+static void test_leaves_that_grow_back_between_storms(void) {
+  SETTLE(maize, wet, {60, .leaves = 60}, {76, .leaves = 50});
+  assert(rounds_to(hailtwin_whole - on(75)->twins.actual.leaves, 39.5025, 4));
+  assert(harm_is(76, 25.6713) && weighs(settled.harvests.actual, 39799));
+
+  SETTLE(maize, rainless, {60, .leaves = 60}, {76, .leaves = 50});
+  assert(rounds_to(on(76)->twins.actual.leaves, 26.9, 1));
+  assert(rounds_to(on(76)->twins.without_drought.leaves, 30.2, 1));
+  assert(harm_is(76, 25.6713) && weighs(settled.harvests.without_drought, 39799));
+  assert(weighs(settled.losses.hail, 10202));
+
+  SETTLE(maize, wet, {20, .leaves = 60}, {76, .leaves = 50});
+  assert(on(75)->twins.actual.leaves == hailtwin_whole && harm_is(76, 12));
+}
+
+static void test_seedlings_killed_on_two_days(void) {
+  SETTLE(maize, wet, {20, .plants = 50}, {21, .plants = 50});
+  assert(harm_is(20, 26) && harm_is(21, 37.8378) && weighs(settled.losses.hail, 71280));
+}
+
+int main(void) {
+  read_summers();
+  test_two_storms_at_silking();
+  test_a_storm_on_bare_plants();
+  test_storms_at_two_stages();
+  test_leaves_that_grow_back_between_storms();
+  test_seedlings_killed_on_two_days();
+  hailtwin_drop_Assessment(&settled);
+  puts("the summers settle as they should");
+}
