@@ -4,7 +4,7 @@ import /hailtwin { Assessment, Field }
 import /src/hail { Damage }
 import /src/season { Day }
 import /src/soil { Layer, Soil }
-import /src/units { Depth, whole }
+import /src/units { Depth, Share, whole }
 import ./cases { Case, draw_case }
 
 fn assessed(case: Case, days: [Day]) -> Assessment {
@@ -39,6 +39,44 @@ test "with enough water, one more storm never raises the harvest" (
 
   days[storm_day].hail = hail
   expect assessed(case, days).harvests.without_drought <= before
+}
+
+// Returns the damage that takes what's standing from `before` to `after`.
+fn damage_between(before: Share, after: Share) -> Share {
+  if before == 0 { 0 } else { whole - (after * whole + before / 2) / before }
+}
+
+// The storms come on top of whatever the season had already done, at any stage.
+test "storms in one stage with no regrowth do the harm of one that leaves as much" (
+  seed: u64,
+  at: u8,
+  storms: List<Damage>,
+) {
+  var case = draw_case(seed)
+  stages = assessed(case, case.days).days.map(day => day.stage)
+  first = Int(at) % stages.size
+  count = min(storms.size, stages[first..].count(stage => stage == stages[first]))
+  case.crop.stages[stages[first]].regrowth = 0
+
+  var days = copy case.days[..first + max(count, 1)]
+  for edit day in days[first..] { day.hail = Damage {} }
+  last = days.size - 1
+  before = assessed(case, days).days[last].twins.without_drought
+
+  var stormy = copy days
+  for i in 0..count { stormy[first + i].hail = Damage { ..storms[i], grain: 0 } }
+  several = assessed(case, stormy).days[last].twins.without_drought
+
+  days[first].hail = Damage {
+    leaves: damage_between(before.leaves, several.leaves),
+    plants: damage_between(before.plants, several.plants),
+  }
+
+  one = assessed(case, days).days[last].twins.without_drought
+  expect one.leaves == several.leaves and one.plants == several.plants
+
+  // Each storm, and the one that stands for them, is rounded by up to three billionths.
+  expect (several.yield_kept - one.yield_kept).abs() <= 3 * (count + 1)
 }
 
 test "dead plants give nothing, and hail is charged with all that the twin gave" (
