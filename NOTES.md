@@ -1,12 +1,11 @@
 # Notes
 
 ## Open questions for the owner
-- **How should a second storm be charged?** Here each storm is read from the chart afresh, however
-  few leaves or plants were left. On the sample maize with enough rain, losing 75% of the leaves at
-  silking costs 88,642 kg in one storm, and 77,033 kg in two. Losing them all while filling costs
-  59,736 kg in one storm, and 75,574 kg if the last 5% go the next day. Even a storm on bare plants
-  is charged in full. The alternative is to read the chart at the damage so far, and charge only the
-  increase. That needs your rule for storms at different stages, and for leaves that grew back.
+- **Should an early storm be able to lower the loss?** Here it can, because leaves that are already
+  missing aren't charged again at a later stage with a steeper chart. On the sample maize with enough
+  rain, losing every leaf on day 76, at silking, costs 129,500 kg. If a storm had already stripped
+  them on day 70, the day before silking, the two cost 110,509 kg. The alternative is to charge for
+  leaves that are still missing when a steeper stage begins.
 - **How deep does the sun dry the soil?** Here it dries the first layer, whatever its thickness. So
   the same loam in the sample summer loses 22,211 kg to dry weather with a first layer of 150 mm,
   and 16,875 kg with one of 50 mm. The alternative is a drying depth that's given with the soil.
@@ -39,6 +38,9 @@
 6. Leaves only grow back at a stage that allows it, and dead plants stay dead.
 7. No water appears in the soil, or vanishes from it, without being reported.
 8. Soil that lies below my crop's deepest roots makes no difference to any harvest.
+9. Within one stage, with no regrowth between them, several storms do the same lasting harm to my
+   leaves and plants as one storm that leaves as much standing, apart from rounding.
+10. My dry-weather loss is never negative.
 
 ## Other rules
 - Neither hail nor drought changes the pace of the stages, so all four twins share a stage.
@@ -47,6 +49,13 @@
 - A day that crosses into a new stage takes that stage's rates of regrowth and drought harm.
 - A ripe crop stops growing and drinking. Hail still harms it, by the last stage's charts.
 - Damage is a share of what stood before that storm. Two storms on one day are given as one.
+- A storm is charged only for the damage that it adds. For leaves, and likewise for plants, its own
+  stage's chart is read at the share missing just before it (B) and just after it (A), and it takes
+  (A − B) / (100% − B) of the harvest that's left. Grain is read afresh for each storm.
+- A storm that adds no damage of a kind, to the nearest billionth, is charged nothing for that kind.
+  If it adds some, and B is already 100%, it takes all that's left.
+- For the chart, leaves are counted as they stand in the field with the hail and enough water, after
+  that day's regrowth. So a storm has one figure for its lasting harm.
 - Plants, grain and leaves each take their chart's share of the harvest that the others left.
 - Killed plants cost yield only through their chart, but the thinner stand drinks less.
 - A crop needs no water on a day with no evaporation, or if it's ripe or dead, or its table gives it

@@ -59,7 +59,8 @@ Those tables are made up, so use your own. dist/c/hailtwin.h describes every fie
    layers that they've reached, and then the sun dries the bare part of the top layer.
 3. The crop earns its table's yield for the day, scaled by its leaves and its water supply. A
    shortage does lasting harm at sensitive stages. Leaves regrow if the stage allows it.
-4. Hail strips leaves and kills plants, and does the lasting harm that the stage's charts give.
+4. Hail strips leaves and kills plants, and does the lasting harm that the stage's charts give for
+   the damage that it adds. Leaves and plants that were already missing aren't charged again.
 
 A harvest is the expected yield, times the share that was earned, times the share that escaped
 lasting harm.

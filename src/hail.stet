@@ -45,11 +45,31 @@ pub fn Chart.loss_at(self, damage: Share) -> Share {
   units.between(below, @losses[next], damage % chart_step, chart_step)
 }
 
-// Returns the share of the harvest that a storm loses for good. Each kind of damage takes its share
-// of what the others left, so nothing is lost twice.
-pub fn Charts.harm(self, damage: Damage) -> Share {
-  spec of_leaves = @leaves.loss_at(damage.leaves)
-  spec of_plants = @plants.loss_at(damage.plants)
+// Returns the share of the remaining harvest that's lost for good when the leaves or the plants
+// that stand fall from `before` to `after`. What was already missing isn't charged again.
+pub fn Chart.added_loss(self, before: Share, after: Share) -> Share {
+  proved require after <= before
+
+  spec left = whole - @loss_at(whole - before)
+  spec added = @loss_at(whole - after) - @loss_at(whole - before)
+
+  claim if after == before { result == 0 }
+  claim if after < before and left == 0 { result == whole }
+  claim if left > 0 { result * left <= added * whole < (result + 1) * left }
+  claim if before == whole { result == @loss_at(whole - after) }
+
+  if after == before { return 0 }
+  charged = @loss_at(whole - before)
+  if charged == whole { return whole }
+  (@loss_at(whole - after) - charged) * whole / (whole - charged)
+}
+
+// Returns the share of the harvest that a storm loses for good, if it finds these `leaves` and
+// `plants` standing. Each kind of damage takes its share of what the others left, so nothing is
+// lost twice.
+pub fn Charts.harm(self, damage: Damage, leaves: Share, plants: Share) -> Share {
+  spec of_leaves = @leaves.added_loss(leaves, portion(leaves, whole - damage.leaves))
+  spec of_plants = @plants.added_loss(plants, portion(plants, whole - damage.plants))
   spec of_grain = @grain.loss_at(damage.grain)
   spec escaped = (whole - of_plants) * (whole - of_grain) * (whole - of_leaves)
 
@@ -58,9 +78,11 @@ pub fn Charts.harm(self, damage: Damage) -> Share {
   // A storm is never judged lighter than its worst kind of damage, or heavier than all of them.
   claim max(of_leaves, max(of_plants, of_grain)) <= result <= of_leaves + of_plants + of_grain
   claim if damage.is_none() { result == 0 }
-  claim if damage.plants == whole { result == whole }
+  claim if damage.plants == whole and plants > 0 { result == whole }
 
-  after_plants = whole - @plants.loss_at(damage.plants)
+  leaves_left = portion(leaves, whole - damage.leaves)
+  plants_left = portion(plants, whole - damage.plants)
+  after_plants = whole - @plants.added_loss(plants, plants_left)
   after_grain = portion(after_plants, whole - @grain.loss_at(damage.grain))
-  whole - portion(after_grain, whole - @leaves.loss_at(damage.leaves))
+  whole - portion(after_grain, whole - @leaves.added_loss(leaves, leaves_left))
 }

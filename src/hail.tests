@@ -1,10 +1,15 @@
+import arrays
 import ./samples { straight_chart }
 
-// Returns the loss in tenths of a percent, from a chart that curves upward.
+fn chart_of(percents: [Share; 10]) -> Chart {
+  Chart { losses: arrays.map(percents, loss => loss * percent) }
+}
+
+fn curved_chart() -> Chart { chart_of([2, 4, 8, 14, 22, 32, 44, 58, 74, 92]) }
+
+// Returns the loss in tenths of a percent.
 fn curved_loss(damage_percent: Int) -> Int {
-  var losses: [Share; 10] = [2, 4, 8, 14, 22, 32, 44, 58, 74, 92]
-  for edit loss in losses { loss *= percent }
-  Chart { losses }.loss_at(damage_percent * percent) * 10 / percent
+  curved_chart().loss_at(damage_percent * percent) * 10 / percent
 }
 
 test curved_loss {
@@ -16,6 +21,26 @@ test curved_loss {
   100 => 920
 }
 
+// Returns the loss in tenths of a percent, when what stands falls from one percentage to another.
+fn curved_added_loss(before: Int, after: Int) -> Int {
+  curved_chart().added_loss(before * percent, after * percent) * 10 / percent
+}
+
+test curved_added_loss {
+  100, 50 => 220
+  80, 60  => 104  // (14 - 4) / 96
+  10, 0   => 692  // (92 - 74) / 26
+  50, 50  => 0
+  0, 0    => 0
+}
+
+test "once the chart has reached everything, any more damage takes all, and none takes nothing" {
+  chart = chart_of([20, 40, 60, 80, 100, 100, 100, 100, 100, 100])
+  expect chart.added_loss(50 * percent, 50 * percent - 1) == whole
+  standing = each(0, 50 * percent)
+  expect chart.added_loss(standing, standing) == 0
+}
+
 test "each kind of damage is read from its own chart, and takes from what the others left" {
   charts = Charts {
     leaves: straight_chart(40),
@@ -24,10 +49,14 @@ test "each kind of damage is read from its own chart, and takes from what the ot
   }
 
   half = 50 * percent
-  expect charts.harm(Damage { leaves: half }) == 20 * percent
-  expect charts.harm(Damage { plants: half }) == 50 * percent
-  expect charts.harm(Damage { grain: half }) == 40 * percent
-  expect charts.harm(Damage { leaves: half, plants: half, grain: half }) == 76 * percent
+  all_three = Damage { leaves: half, plants: half, grain: half }
+  expect charts.harm(Damage { leaves: half }, whole, whole) == 20 * percent
+  expect charts.harm(Damage { plants: half }, whole, whole) == 50 * percent
+  expect charts.harm(Damage { grain: half }, whole, whole) == 40 * percent
+  expect charts.harm(all_three, whole, whole) == 76 * percent
+
+  // Bare plants have no leaves to lose, but their grain is read afresh.
+  expect charts.harm(all_three, leaves: 0, plants: half) == 70 * percent
 }
 
 test "worse damage is never judged lighter" (points: [Share; 10], one: Share, other: Share) {

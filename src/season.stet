@@ -27,7 +27,7 @@ pub data DayReport {
   warmth: Warmth,
   // An index into the crop's stages.
   stage: Size,
-  // The share of the harvest that today's hail lost for good, by this stage's charts.
+  // The share of the remaining harvest that today's hail lost for good, by this stage's charts.
   hail_harm: Share,
   twins: Twins<Condition>,
 }
@@ -91,7 +91,9 @@ fn DayReport.next(self, soil: Soil, crop: Crop, day: Day) -> DayReport {
     without_either: @twins.without_either.grown(soil, crop, day.weather, growth, :watered),
   }
 
-  hail_harm = crop.stages[growth.stage].charts.harm(day.hail)
+  // Drought slows regrowth, so the charts go by the watered twin, and both twins take one harm.
+  watered = twins.without_drought
+  hail_harm = crop.stages[growth.stage].charts.harm(day.hail, watered.leaves, watered.plants)
   proof plot.watering_never_hurts(
     @twins.actual, @twins.without_drought, soil, crop, day.weather, growth,
   )
@@ -162,7 +164,6 @@ spec fn all_of(twins: Twins<Condition>) -> [Condition; 4] {
 pub spec fn DayReport.follows(self, eve: DayReport, day: Day, soil: Soil, crop: Crop) -> Bool {
   @warmth == min(eve.warmth + crop.warmth_of(day.weather), crop.ripe_at())
     and @stage >= eve.stage
-    and @hail_harm == crop.stages[@stage].charts.harm(day.hail)
     and is_charged(@hail_harm, @twins, eve.twins)
     and is_watered(@twins, eve, day, crop)
     and twin_follows(@twins.actual, eve.twins.actual, day, soil, crop, @stage)
@@ -215,7 +216,8 @@ spec fn twin_follows(
 }
 
 // Each twin is grown from its own eve by the same rules, so it can only differ from the others in
-// its watering and in whether the storm strikes it.
+// its watering and in whether the storm strikes it. The storm is judged by what the watered twin
+// had standing after the day's growth.
 pub spec fn DayReport.is_grown_from(
   self,
   eve: DayReport,
@@ -226,7 +228,9 @@ pub spec fn DayReport.is_grown_from(
   growth = crop.growth(eve.warmth, day.weather)
   actual = eve.twins.actual.grown(soil, crop, day.weather, growth, :rainfed)
   watered = eve.twins.without_drought.grown(soil, crop, day.weather, growth, :watered)
-  @twins.actual == actual.struck(day.hail, @hail_harm)
+  @stage == growth.stage
+    and @hail_harm == crop.stages[@stage].charts.harm(day.hail, watered.leaves, watered.plants)
+    and @twins.actual == actual.struck(day.hail, @hail_harm)
     and @twins.without_drought == watered.struck(day.hail, @hail_harm)
     and @twins.without_hail
       == eve.twins.without_hail.grown(soil, crop, day.weather, growth, :rainfed)

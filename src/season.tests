@@ -1,4 +1,4 @@
-import ./samples { mild_season, sample_crop, sample_soil }
+import ./samples { mild_season, sample_crop, sample_soil, straight_chart }
 import ./units { degree, percent }
 
 const half_stripped = Damage { leaves: 50 * percent }
@@ -47,6 +47,19 @@ test "leaves that are stripped early grow back, and those stripped late don't" {
   leaves = struck_on(2, rain_mm: 5).map(report => report.twins.actual.leaves / percent)
   expect leaves[..9] == [100, 100, 50, 60, 70, 80, 90, 100, 100]
   expect struck_on(12, rain_mm: 5)[29].twins.actual.leaves == 50 * percent
+}
+
+test "a second storm is judged by the leaves that enough water had regrown, that day's included" {
+  var crop = sample_crop(), days = mild_season(0), soil = sample_soil()
+  crop.stages[0].charts.leaves = straight_chart(100)
+  crop.stages[0].charts.leaves.losses[0] = 0
+  for edit layer in soil.layers { layer.moisture = layer.wilting_point }
+  days[2].hail = Damage { leaves: 30 * percent }
+  days[4].hail = half_stripped
+
+  // The chart goes from nothing, at 10 percent missing, to 55. The field itself regrew no leaves.
+  report = grow(soil, crop, days)[4]
+  expect report.hail_harm == 55 * percent and report.twins.actual.leaves == 35 * percent
 }
 
 test "regrowth stops short when the stage that allows it ends" {

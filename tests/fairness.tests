@@ -26,7 +26,8 @@ test "later weather and storms never change what an earlier day reported" (seed:
   expect assessed(case, case.days[..known]).days == assessed(case, case.days).days[..known]
 }
 
-test "with enough water, one more storm never raises the harvest" (
+// A storm can spare the crop a later one's charge for the same leaves or plants. See NOTES.md.
+test "with enough water, one more storm never raises the harvest, if none later does the same" (
   seed: u64,
   at: u8,
   hail: Damage,
@@ -35,6 +36,11 @@ test "with enough water, one more storm never raises the harvest" (
   storm_day = Int(at) % case.days.size
   var days = copy case.days
   days[storm_day].hail = Damage {}
+  for edit later in days[storm_day..] {
+    if hail.leaves > 0 { later.hail.leaves = 0 }
+    if hail.plants > 0 { later.hail.plants = 0 }
+  }
+
   before = assessed(case, days).harvests.without_drought
 
   days[storm_day].hail = hail

@@ -3,7 +3,7 @@
 
 import /hailtwin
 import /src/crop { Crop }
-import /src/hail { Chart }
+import /src/hail { Chart, Charts, Damage }
 import /src/plot { Condition }
 import /src/season { Day, DayReport, Twins }
 import ./cases { Case, draw_case, draw_uneven_case }
@@ -13,6 +13,8 @@ data Plain {
   warmth: F64 = 0.0,
   stage: Int = 0,
   leaves: F64 = 1.0,
+  // The leaves that it would have if it had never been short of water.
+  watered_leaves: F64 = 1.0,
   plants: F64 = 1.0,
   built: F64 = 0.0,
   kept: F64 = 1.0,
@@ -25,6 +27,8 @@ data Plain {
   // How far rounding the water could move `supply`. It's 0 if the soil had no say in it.
   supply_tolerance: F64 = 0.0,
   hail_harm: F64 = 0.0,
+  // How much further rounding could move `hail_harm`. It's 0 if nothing was missing before.
+  harm_tolerance: F64 = 0.0,
 }
 
 data Bucket { top: F64, thickness: F64, dry: F64, full: F64, at_sowing: F64 }
@@ -67,9 +71,23 @@ fn read_line(points: [(F64, F64)], x: F64) -> F64 {
   panic("the line ends too soon")
 }
 
-fn spared(chart: Chart, damage: Int) -> F64 {
-  points = List.filled_by(10, i => (F64(i + 1) / 10.0, fraction(chart.losses[i])))
-  1.0 - read_line(points, fraction(damage))
+fn read_chart(chart: Chart, missing: F64) -> F64 {
+  read_line(List.filled_by(10, i => (F64(i + 1) / 10.0, fraction(chart.losses[i]))), missing)
+}
+
+// Returns the share of the harvest that's taken by this much damage to what was `standing`.
+fn taken(chart: Chart, standing: F64, damage: Int) -> F64 {
+  if damage == 0 or standing == 0.0 { return 0.0 }
+  before = read_chart(chart, 1.0 - standing)
+  after = read_chart(chart, 1.0 - standing * (1.0 - fraction(damage)))
+  if before == 1.0 { 1.0 } else { (after - before) / (1.0 - before) }
+}
+
+// What a storm leaves standing is rounded by half a billionth, which is five on the steepest chart,
+// and a reading by one more. `taken` divides that by what the earlier damage had left.
+fn rounding_in_taken(chart: Chart, standing: F64, damage: Int) -> F64 {
+  left = 1.0 - read_chart(chart, 1.0 - standing)
+  if damage == 0 or standing == 1.0 or left == 0.0 { 0.0 } else { 6e-9 / left }
 }
 
 fn plain_season(case: Case, has_hail: Bool, has_drought: Bool) -> List<Plain> {
@@ -96,6 +114,7 @@ fn plain_day(case: Case, eve: Plain, day: Day, has_hail: Bool, has_drought: Bool
 
   var now = Plain {
     leaves: eve.leaves,
+    watered_leaves: eve.watered_leaves,
     plants: eve.plants,
     built: eve.built,
     kept: eve.kept,
@@ -135,18 +154,24 @@ fn plain_day(case: Case, eve: Plain, day: Day, has_hail: Bool, has_drought: Bool
     now.built += (read_line(yields, now.warmth) - read_line(yields, eve.warmth)) * now.leaves
       * now.supply
     now.leaves = min(now.leaves + fraction(stage.regrowth) * gained * now.supply, 1.0)
+    now.watered_leaves = min(now.watered_leaves + fraction(stage.regrowth) * gained, 1.0)
   }
 
-  escaped = spared(stage.charts.leaves, day.hail.leaves)
-    * spared(stage.charts.plants, day.hail.plants) * spared(stage.charts.grain, day.hail.grain)
-  now.hail_harm = 1.0 - escaped
-  if has_hail {
-    now.leaves *= 1.0 - fraction(day.hail.leaves)
-    now.plants *= 1.0 - fraction(day.hail.plants)
-    now.kept *= escaped
-  }
-
+  if has_hail { now.strike(stage.charts, day.hail) }
   now
+}
+
+fn Plain.strike(edit self, charts: Charts, hail: Damage) {
+  escaped = (1.0 - taken(charts.leaves, @watered_leaves, hail.leaves))
+    * (1.0 - taken(charts.plants, @plants, hail.plants))
+    * (1.0 - read_chart(charts.grain, fraction(hail.grain)))
+  @hail_harm = 1.0 - escaped
+  @harm_tolerance = rounding_in_taken(charts.leaves, @watered_leaves, hail.leaves)
+    + rounding_in_taken(charts.plants, @plants, hail.plants)
+  @leaves *= 1.0 - fraction(hail.leaves)
+  @watered_leaves *= 1.0 - fraction(hail.leaves)
+  @plants *= 1.0 - fraction(hail.plants)
+  @kept *= escaped
 }
 
 fn Plain.wet(edit self, buckets: [Bucket], rain: F64) {
@@ -252,17 +277,21 @@ fn expect_daily_agreement(case: Case) {
     for i, report in assessment.days {
       plain = plain_day(case, eve, case.days[i], has_hail, has_drought)
       condition = twin_of(report.twins, has_hail, has_drought)
-      expect (fraction(report.hail_harm) - plain.hail_harm).abs() < one_day_share_tolerance
+      harm_tolerance = one_day_share_tolerance + plain.harm_tolerance
+      if has_hail {
+        expect (fraction(report.hail_harm) - plain.hail_harm).abs() < harm_tolerance
+      }
+
       expect_same_water(condition, plain, one_day_water_tolerance)
 
       supply_error = (fraction(condition.water_supply) - plain.supply).abs()
       expect supply_error <= plain.supply_tolerance
 
       // No share moves faster than the supply that it depends on.
-      eve = as_plain(report, condition)
+      eve = as_plain(report, has_hail, has_drought)
       expect (eve.leaves - plain.leaves).abs() < one_day_share_tolerance + supply_error
       expect (eve.built - plain.built).abs() < one_day_share_tolerance + supply_error
-      expect (eve.kept - plain.kept).abs() < one_day_share_tolerance + supply_error
+      expect (eve.kept - plain.kept).abs() < harm_tolerance + supply_error
       expect (eve.plants - plain.plants).abs() < one_day_share_tolerance
     }
 
@@ -273,10 +302,12 @@ fn expect_daily_agreement(case: Case) {
   }
 }
 
-fn as_plain(report: DayReport, condition: Condition) -> Plain {
+fn as_plain(report: DayReport, has_hail: Bool, has_drought: Bool) -> Plain {
+  condition = twin_of(report.twins, has_hail, has_drought)
   Plain {
     warmth: degrees(report.warmth),
     leaves: fraction(condition.leaves),
+    watered_leaves: fraction(twin_of(report.twins, has_hail, has_drought: false).leaves),
     plants: fraction(condition.plants),
     built: fraction(condition.yield_built),
     kept: fraction(condition.yield_kept),
