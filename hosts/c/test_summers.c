@@ -135,6 +135,13 @@ static void test_seedlings_killed_on_two_days(void) {
   assert(harm_is(20, 26) && harm_is(21, 37.8378) && weighs(settled.losses.hail, 71280));
 }
 
+static void test_a_thinned_stand_in_the_dry_summer(void) {
+  SETTLE(maize, dry, {20, .plants = 40});
+  assert(harm_is(20, 18) && on(summer_days)->twins.actual.plants == PERCENT(60));
+  assert(weighs(settled.harvests.without_drought, 108240));
+  assert(weighs(settled.harvests.actual, 74233) && weighs(settled.losses.hail, 4073));
+}
+
 int main(void) {
   read_summers();
   test_two_storms_at_silking();
@@ -142,6 +149,7 @@ int main(void) {
   test_storms_at_two_stages();
   test_leaves_that_grow_back_between_storms();
   test_seedlings_killed_on_two_days();
+  test_a_thinned_stand_in_the_dry_summer();
   hailtwin_drop_Assessment(&settled);
   puts("the summers settle as they should");
 }
