@@ -2,6 +2,7 @@
 
 import /hailtwin { Assessment, Field }
 import /src/hail { Damage }
+import /src/samples { straight_chart }
 import /src/season { Day }
 import /src/soil { Layer, Soil }
 import /src/units { Depth, Share, whole }
@@ -83,6 +84,35 @@ test "storms in one stage with no regrowth do the harm of one that leaves as muc
 
   // Each storm, and the one that stands for them, is rounded by up to three billionths.
   expect (several.yield_kept - one.yield_kept).abs() <= 3 * (count + 1)
+}
+
+// On a chart that's one for one, no neighbor fills a gap, so the share that's charged is the share
+// of the ground that's bared.
+test "killed plants save only as much water as the chart charged for them" (
+  seed: u64,
+  at: u8,
+  hail: Damage,
+) {
+  case = draw_case(seed)
+  storm_day = Int(at) % case.days.size
+  var days = copy case.days
+  for edit day in days { day.hail.plants = 0 }
+  days[storm_day].hail = hail
+  thinned = assessed(case, days)
+
+  var unfilled = copy case
+  edit charts = unfilled.crop.stages[thinned.days[storm_day].stage].charts
+  days[storm_day].hail.plants = charts.plants.loss_at(hail.plants)
+  charts.plants = straight_chart(100)
+  bared = assessed(unfilled, days)
+
+  expect thinned.harvests == bared.harvests
+
+  // If the chart took everything, the plants that live still need their trace of water.
+  if days[storm_day].hail.plants < whole or hail.plants == whole {
+    expect thinned.days.map(day => day.twins.actual.flows)
+      == bared.days.map(day => day.twins.actual.flows)
+  }
 }
 
 test "dead plants give nothing, and hail is charged with all that the twin gave" (
