@@ -16,8 +16,7 @@
   what the field would have given without it, in the weather that it really had, and dry weather
   likewise. What's left is reported as shared, and the claims program decides whether to pay it.
 - **May a loss be negative?** Here it may. Stripped plants drink less, so in a bad drought a storm
-  can leave the field better off than its twin. Killing 40% of the sample's seedlings gains it
-  14,004 kg. Cutting that to zero would break the sum.
+  can leave the field better off than its twin. Cutting that to zero would break the sum.
 - **Which stage is "reached on that day"?** The one at the end of the day, after its warmth is
   counted. A storm strikes after that day's growth.
 - **What do the insurer's loss charts include?** They're taken to hold only the lasting harm. The
@@ -57,9 +56,11 @@
 - For the chart, leaves are counted as they stand in the field with the hail and enough water, after
   that day's regrowth. So a storm has one figure for its lasting harm.
 - Plants, grain and leaves each take their chart's share of the harvest that the others left.
-- Killed plants cost yield only through their chart, but the thinner stand drinks less.
+- Killed plants cost yield only through their chart. They reduce the ground cover by the share that
+  it charged, not by the share killed, both for what the crop drinks and for the soil that it shades.
+  Missing leaves reduce the cover further.
 - A crop needs no water on a day with no evaporation, or if it's ripe or dead, or its table gives it
-  no cover or no thirst. Otherwise it needs at least a micrometer, even with no leaves.
+  no cover or no thirst. Otherwise it needs at least a micrometer, even with no leaves or ground left.
 - A crop that's short gets at least a micrometer less than it needs.
 - A crop can't drink more in a day than its root zone holds, however hard it rains.
 - Regrowth slows in step with the water supply.

@@ -61,6 +61,8 @@ Those tables are made up, so use your own. dist/c/hailtwin.h describes every fie
    shortage does lasting harm at sensitive stages. Leaves regrow if the stage allows it.
 4. Hail strips leaves and kills plants, and does the lasting harm that the stage's charts give for
    the damage that it adds. Leaves and plants that were already missing aren't charged again.
+   Neighbors fill the gaps, so killed plants bare only as much ground as their chart charged for.
+   A day's `plants` is the share that lives, and its `stand` is the ground that they fill.
 
 A harvest is the expected yield, times the share that was earned, times the share that escaped
 lasting harm.

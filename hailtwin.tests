@@ -54,10 +54,19 @@ test "when hail kills every plant, what the drought would have taken anyway is s
     == Losses { total: 10_000, hail: 10_000 - dry_loss, drought: 0, shared: dry_loss }
 }
 
-test "a storm that thins a crop at no cost, before a drought, has a negative loss" {
+test "a storm that thins a crop at no cost, before a drought, saves it no water" {
   var stages = sample_crop().stages
   for i in 0..5 { stages[0].charts.plants.losses[i] = 0 }
   days = stormy(0, 2, Damage { plants: 50 * percent })
+  expect assess(hectare(), Crop { ..sample_crop(), stages }, days).losses
+    == losses_of(mild_season(0))
+}
+
+test "a storm that saves more water than it does harm has a negative loss" {
+  // Its leaves grow back before it flowers, and it earns nothing until then.
+  var stages = sample_crop().stages
+  stages[0].yield_built = 0
+  days = stormy(0, 2, Damage { leaves: 50 * percent })
   losses = assess(hectare(), Crop { ..sample_crop(), stages }, days).losses
   expect losses.hail < 0 and losses.drought == losses.total and losses.shared == -losses.hail
 }

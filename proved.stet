@@ -79,6 +79,7 @@ spec fn has_same_warmth_and_hail(days: [Day], others: [Day]) -> Bool {
 spec fn has_same_crop(one: Condition, other: Condition) -> Bool {
   one.leaves == other.leaves
     and one.plants == other.plants
+    and one.stand == other.stand
     and one.yield_built == other.yield_built
     and one.yield_kept == other.yield_kept
 }

@@ -14,6 +14,10 @@ pub data Damage {
 
 pub spec fn Damage.is_none(self) -> Bool { @leaves == 0 and @plants == 0 and @grain == 0 }
 
+// The share of the remaining harvest that a storm loses for good, and what the plant chart alone
+// charged.
+pub data Harm { total: Share, plants: Share }
+
 const chart_points = 10
 const chart_step = 10 * percent
 
@@ -64,25 +68,26 @@ pub fn Chart.added_loss(self, before: Share, after: Share) -> Share {
   (@loss_at(whole - after) - charged) * whole / (whole - charged)
 }
 
-// Returns the share of the harvest that a storm loses for good, if it finds these `leaves` and
-// `plants` standing. Each kind of damage takes its share of what the others left, so nothing is
-// lost twice.
-pub fn Charts.harm(self, damage: Damage, leaves: Share, plants: Share) -> Share {
+// Judges a storm that finds these `leaves` and `plants` standing. Each kind of damage takes its
+// share of what the others left, so nothing is lost twice.
+pub fn Charts.harm(self, damage: Damage, leaves: Share, plants: Share) -> Harm {
   spec of_leaves = @leaves.added_loss(leaves, portion(leaves, whole - damage.leaves))
   spec of_plants = @plants.added_loss(plants, portion(plants, whole - damage.plants))
   spec of_grain = @grain.loss_at(damage.grain)
   spec escaped = (whole - of_plants) * (whole - of_grain) * (whole - of_leaves)
 
-  claim ((whole - result) * whole * whole - escaped).abs() <= whole * whole
+  claim ((whole - result.total) * whole * whole - escaped).abs() <= whole * whole
+  claim result.plants == of_plants
 
   // A storm is never judged lighter than its worst kind of damage, or heavier than all of them.
-  claim max(of_leaves, max(of_plants, of_grain)) <= result <= of_leaves + of_plants + of_grain
-  claim if damage.is_none() { result == 0 }
-  claim if damage.plants == whole and plants > 0 { result == whole }
+  claim max(of_leaves, max(of_plants, of_grain)) <= result.total <= of_leaves + of_plants + of_grain
+  claim if damage.is_none() { result.total == 0 }
+  claim if damage.plants == whole and plants > 0 { result.total == whole }
 
   leaves_left = portion(leaves, whole - damage.leaves)
   plants_left = portion(plants, whole - damage.plants)
-  after_plants = whole - @plants.added_loss(plants, plants_left)
-  after_grain = portion(after_plants, whole - @grain.loss_at(damage.grain))
-  whole - portion(after_grain, whole - @leaves.added_loss(leaves, leaves_left))
+  for_plants = @plants.added_loss(plants, plants_left)
+  after_grain = portion(whole - for_plants, whole - @grain.loss_at(damage.grain))
+  after_leaves = portion(after_grain, whole - @leaves.added_loss(leaves, leaves_left))
+  Harm { total: whole - after_leaves, plants: for_plants }
 }

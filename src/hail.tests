@@ -50,13 +50,14 @@ test "each kind of damage is read from its own chart, and takes from what the ot
 
   half = 50 * percent
   all_three = Damage { leaves: half, plants: half, grain: half }
-  expect charts.harm(Damage { leaves: half }, whole, whole) == 20 * percent
-  expect charts.harm(Damage { plants: half }, whole, whole) == 50 * percent
-  expect charts.harm(Damage { grain: half }, whole, whole) == 40 * percent
-  expect charts.harm(all_three, whole, whole) == 76 * percent
+  expect charts.harm(Damage { leaves: half }, whole, whole).total == 20 * percent
+  expect charts.harm(Damage { plants: half }, whole, whole).total == 50 * percent
+  expect charts.harm(Damage { grain: half }, whole, whole).total == 40 * percent
+  expect charts.harm(all_three, whole, whole).total == 76 * percent
 
   // Bare plants have no leaves to lose, but their grain is read afresh.
-  expect charts.harm(all_three, leaves: 0, plants: half) == 70 * percent
+  expect charts.harm(all_three, leaves: 0, plants: half)
+    == Harm { total: 70 * percent, plants: half }
 }
 
 test "worse damage is never judged lighter" (points: [Share; 10], one: Share, other: Share) {

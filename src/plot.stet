@@ -1,7 +1,7 @@
 // Grows one version of a field by a day.
 
 import ./crop { Crop, Growth }
-import ./hail { Damage }
+import ./hail { Damage, Harm }
 import ./soil { Demand, Flows, Soil, is_supply }
 import ./units { Depth, Share, portion, whole }
 import ./weather { Weather }
@@ -13,6 +13,9 @@ pub data Condition {
   leaves: Share,
   // The plants that are alive.
   plants: Share,
+  // The ground that they fill, out of what an undamaged stand would. Neighbors fill the gaps that
+  // killed plants leave, so it only falls by what the plant chart charges.
+  stand: Share,
   // How much of the expected harvest it has earned so far.
   yield_built: Share,
   // How much of its harvest has escaped lasting harm.
@@ -31,6 +34,7 @@ pub fn Condition.at_sowing(soil: Soil) -> Condition {
   Condition {
     leaves: whole,
     plants: whole,
+    stand: whole,
     yield_built: 0,
     yield_kept: whole,
     water_supply: whole,
@@ -55,7 +59,7 @@ pub fn Condition.grown(
   claim soil.is_untapped_below(growth.root_depth, @water, result.water)
   claim result.flows.evaporation <= weather.evaporation
   claim @yield_built <= result.yield_built <= @yield_built + growth.yield_gain
-  claim result.yield_kept <= @yield_kept and result.plants == @plants
+  claim result.yield_kept <= @yield_kept and result.plants == @plants and result.stand == @stand
   claim result.leaves >= @leaves and if growth.regrowth == 0 { result.leaves == @leaves }
   claim if @plants == 0 {
     result.leaves == @leaves and result.yield_built == @yield_built
@@ -84,6 +88,7 @@ pub fn Condition.grown(
   Condition {
     leaves: min(@leaves + portion(growth.regrowth, pace), whole),
     plants: @plants,
+    stand: @stand,
     yield_built: @yield_built + portion(portion(growth.yield_gain, @leaves), pace),
     yield_kept: portion(@yield_kept, whole - portion(growth.drought_harm, whole - supply)),
     water_supply: supply,
@@ -93,24 +98,27 @@ pub fn Condition.grown(
 }
 
 // Applies a storm, whose lasting `harm` was read from the charts.
-pub fn Condition.strike(edit self, damage: Damage, harm: Share) {
-  claim if damage.is_none() and harm == 0 { identical(self, old self) }
+pub fn Condition.strike(edit self, damage: Damage, harm: Harm) {
+  claim if damage.is_none() and harm == Harm { total: 0, plants: 0 } { identical(self, old self) }
   claim self == (old self).struck(damage, harm)
   claim @leaves <= old @leaves and @plants <= old @plants
-  claim @yield_kept == portion(old @yield_kept, whole - harm)
+  claim @yield_kept == portion(old @yield_kept, whole - harm.total)
 
   @leaves = portion(@leaves, whole - damage.leaves)
   @plants = portion(@plants, whole - damage.plants)
-  @yield_kept = portion(@yield_kept, whole - harm)
+  @stand = portion(@stand, whole - harm.plants)
+  @yield_kept = portion(@yield_kept, whole - harm.total)
 }
 
-// A storm takes its share of the leaves, the plants and the harvest, and changes nothing else.
-pub spec fn Condition.struck(self, damage: Damage, harm: Share) -> Condition {
+// A storm takes its share of the leaves, the plants, their ground and the harvest, and changes
+// nothing else.
+pub spec fn Condition.struck(self, damage: Damage, harm: Harm) -> Condition {
   Condition {
     ..self,
     leaves: portion(@leaves, whole - damage.leaves),
     plants: portion(@plants, whole - damage.plants),
-    yield_kept: portion(@yield_kept, whole - harm),
+    stand: portion(@stand, whole - harm.plants),
+    yield_kept: portion(@yield_kept, whole - harm.total),
   }
 }
 
@@ -143,11 +151,11 @@ fn Condition.demand(self, crop: Crop, weather: Weather, growth: Growth) -> Deman
 
 // Returns how much of the ground is covered by the leaves that are left, to within a billionth.
 fn Condition.cover(self, growth: Growth) -> Share {
-  spec exact = growth.cover * @leaves * @plants
+  spec exact = growth.cover * @leaves * @stand
 
   claim (result - 1) * whole * whole <= exact <= (result + 1) * whole * whole
 
-  portion(portion(growth.cover, @leaves), @plants)
+  portion(portion(growth.cover, @leaves), @stand)
 }
 
 pub spec fn Condition.is_no_better_than(self, other: Condition) -> Bool {
@@ -178,7 +186,7 @@ pub proof fn a_storm_keeps_the_order(
   worse: Condition,
   better: Condition,
   damage: Damage,
-  harm: Share,
+  harm: Harm,
 ) {
   require worse.is_no_better_than(better)
   claim worse.struck(damage, harm).is_no_better_than(better.struck(damage, harm))

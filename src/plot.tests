@@ -40,9 +40,17 @@ test "missing leaves slow growth, save water and bare the soil" {
   expect next.flows.uptake == 2000 and next.flows.evaporation == 2925
 }
 
-test "a thin stand drinks less" {
-  next = day_after(100, Condition { ..moist(), plants: 40 * percent }, :rainfed)
-  expect next.flows.uptake == 2000 and next.yield_built == 3 * percent
+test "a thin stand drinks for the ground that it fills, and shades it" {
+  thin = Condition { ..moist(), plants: 10 * percent, stand: 40 * percent }
+  next = day_after(100, thin, :rainfed)
+  expect next.flows.uptake == 2000 and next.flows.evaporation == 2925
+  expect next.yield_built == 3 * percent
+  expect day_after(100, Condition { ..thin, leaves: 50 * percent }, :rainfed).flows.uptake == 1000
+}
+
+test "living plants that fill no ground need a trace of water, and dead ones need none" {
+  expect day_after(100, Condition { ..moist(), plants: 1, stand: 0 }, :rainfed).flows.uptake == 1
+  expect day_after(100, Condition { ..moist(), plants: 0, stand: 0 }, :rainfed).flows.uptake == 0
 }
 
 test "leaves regrow while the crop is leafing, up to a full canopy, and not later" {
@@ -75,10 +83,16 @@ test "a ripe crop, a dead one and one that hasn't come up are never short" {
 
 test "a second storm takes its share of what the first one left" {
   var condition = moist()
+  damage = Damage { leaves: 50 * percent, plants: 20 * percent }
   for _ in 0..2 {
-    condition.strike(Damage { leaves: 50 * percent, plants: 10 * percent }, 20 * percent)
+    condition.strike(damage, Harm { total: 30 * percent, plants: 10 * percent })
   }
 
-  expect condition
-    == Condition { ..moist(), leaves: 25 * percent, plants: 81 * percent, yield_kept: 64 * percent }
+  expect condition == Condition {
+    ..moist(),
+    leaves: 25 * percent,
+    plants: 64 * percent,
+    stand: 81 * percent,
+    yield_kept: 49 * percent,
+  }
 }

@@ -93,14 +93,14 @@ fn DayReport.next(self, soil: Soil, crop: Crop, day: Day) -> DayReport {
 
   // Drought slows regrowth, so the charts go by the watered twin, and both twins take one harm.
   watered = twins.without_drought
-  hail_harm = crop.stages[growth.stage].charts.harm(day.hail, watered.leaves, watered.plants)
+  harm = crop.stages[growth.stage].charts.harm(day.hail, watered.leaves, watered.plants)
   proof plot.watering_never_hurts(
     @twins.actual, @twins.without_drought, soil, crop, day.weather, growth,
   )
-  proof plot.a_storm_keeps_the_order(twins.actual, twins.without_drought, day.hail, hail_harm)
-  twins.actual.strike(day.hail, hail_harm)
-  twins.without_drought.strike(day.hail, hail_harm)
-  DayReport { warmth: growth.warmth, stage: growth.stage, hail_harm, twins }
+  proof plot.a_storm_keeps_the_order(twins.actual, twins.without_drought, day.hail, harm)
+  twins.actual.strike(day.hail, harm)
+  twins.without_drought.strike(day.hail, harm)
+  DayReport { warmth: growth.warmth, stage: growth.stage, hail_harm: harm.total, twins }
 }
 
 // The rest of this file gives the words that the claims use.
@@ -147,14 +147,25 @@ pub spec fn DayReport.is_sound(self, soil: Soil, crop: Crop) -> Bool {
     and ideal.yield_built == crop.shape_at(@warmth).yield_built
     and ideal.yield_kept == whole
     and @twins.actual.is_no_better_than(@twins.without_drought)
+    and @twins.actual.plants == @twins.without_drought.plants
+    and @twins.actual.stand == @twins.without_drought.stand
     and is_undamaged(ideal)
     and is_undamaged(@twins.without_hail)
+    and is_paid_for(@twins.without_drought)
     and (every twin in all_of(@twins) {
       soil.holds(twin.water) and twin.yield_built <= ideal.yield_built
     })
 }
 
-spec fn is_undamaged(twin: Condition) -> Bool { twin.leaves == whole and twin.plants == whole }
+spec fn is_undamaged(twin: Condition) -> Bool {
+  twin.leaves == whole and twin.plants == whole and twin.stand == whole
+}
+
+// Says that hail has bared no more of the ground than it took of the harvest, and that a dead crop
+// fills none.
+spec fn is_paid_for(watered: Condition) -> Bool {
+  watered.yield_kept <= watered.stand and if watered.plants == 0 { watered.stand == 0 }
+}
 
 spec fn all_of(twins: Twins<Condition>) -> [Condition; 4] {
   [twins.actual, twins.without_hail, twins.without_drought, twins.without_either]
@@ -228,10 +239,11 @@ pub spec fn DayReport.is_grown_from(
   growth = crop.growth(eve.warmth, day.weather)
   actual = eve.twins.actual.grown(soil, crop, day.weather, growth, :rainfed)
   watered = eve.twins.without_drought.grown(soil, crop, day.weather, growth, :watered)
+  harm = crop.stages[growth.stage].charts.harm(day.hail, watered.leaves, watered.plants)
   @stage == growth.stage
-    and @hail_harm == crop.stages[@stage].charts.harm(day.hail, watered.leaves, watered.plants)
-    and @twins.actual == actual.struck(day.hail, @hail_harm)
-    and @twins.without_drought == watered.struck(day.hail, @hail_harm)
+    and @hail_harm == harm.total
+    and @twins.actual == actual.struck(day.hail, harm)
+    and @twins.without_drought == watered.struck(day.hail, harm)
     and @twins.without_hail
       == eve.twins.without_hail.grown(soil, crop, day.weather, growth, :rainfed)
     and @twins.without_either

@@ -16,6 +16,7 @@ data Plain {
   // The leaves that it would have if it had never been short of water.
   watered_leaves: F64 = 1.0,
   plants: F64 = 1.0,
+  stand: F64 = 1.0,
   built: F64 = 0.0,
   kept: F64 = 1.0,
   water: List<F64>,
@@ -116,6 +117,7 @@ fn plain_day(case: Case, eve: Plain, day: Day, has_hail: Bool, has_drought: Bool
     leaves: eve.leaves,
     watered_leaves: eve.watered_leaves,
     plants: eve.plants,
+    stand: eve.stand,
     built: eve.built,
     kept: eve.kept,
     water: eve.water,
@@ -133,10 +135,10 @@ fn plain_day(case: Case, eve: Plain, day: Day, has_hail: Bool, has_drought: Bool
   stage = crop.stages[now.stage]
 
   full_cover = read_line(covers, now.warmth)
-  stand = now.leaves * now.plants
+  canopy = now.leaves * now.stand
   sun = mm(day.weather.evaporation)
   full_need = if eve.warmth < ripe { sun * full_cover * fraction(crop.thirst) } else { 0.0 }
-  need = if full_need * now.plants > 0.0 { max(full_need * stand, mm(1)) } else { 0.0 }
+  need = if full_need * now.plants > 0.0 { max(full_need * canopy, mm(1)) } else { 0.0 }
   rain = mm(min(day.weather.rain, case.field.soil.intake))
   now.runoff = mm(day.weather.rain) - rain
   now.wet(buckets, rain)
@@ -144,7 +146,7 @@ fn plain_day(case: Case, eve: Plain, day: Day, has_hail: Bool, has_drought: Bool
     now.drink(buckets, crop, read_line(depths, now.warmth), need)
   }
 
-  now.dry(buckets[0], sun * (1.0 - full_cover * stand))
+  now.dry(buckets[0], sun * (1.0 - full_cover * canopy))
 
   if not has_drought { (now.supply, now.supply_tolerance) = (1.0, 0.0) }
 
@@ -162,8 +164,8 @@ fn plain_day(case: Case, eve: Plain, day: Day, has_hail: Bool, has_drought: Bool
 }
 
 fn Plain.strike(edit self, charts: Charts, hail: Damage) {
-  escaped = (1.0 - taken(charts.leaves, @watered_leaves, hail.leaves))
-    * (1.0 - taken(charts.plants, @plants, hail.plants))
+  thinning = taken(charts.plants, @plants, hail.plants)
+  escaped = (1.0 - taken(charts.leaves, @watered_leaves, hail.leaves)) * (1.0 - thinning)
     * (1.0 - read_chart(charts.grain, fraction(hail.grain)))
   @hail_harm = 1.0 - escaped
   @harm_tolerance = rounding_in_taken(charts.leaves, @watered_leaves, hail.leaves)
@@ -171,6 +173,7 @@ fn Plain.strike(edit self, charts: Charts, hail: Damage) {
   @leaves *= 1.0 - fraction(hail.leaves)
   @watered_leaves *= 1.0 - fraction(hail.leaves)
   @plants *= 1.0 - fraction(hail.plants)
+  @stand *= 1.0 - thinning
   @kept *= escaped
 }
 
@@ -242,6 +245,7 @@ fn expect_same_water(condition: Condition, plain: Plain, tolerance: F64) {
 fn expect_close(condition: Condition, plain: Plain) {
   expect (fraction(condition.leaves) - plain.leaves).abs() < leaf_tolerance
   expect (fraction(condition.plants) - plain.plants).abs() < share_tolerance
+  expect (fraction(condition.stand) - plain.stand).abs() < share_tolerance
   expect (fraction(condition.yield_built) - plain.built).abs() < share_tolerance
   expect (fraction(condition.yield_kept) - plain.kept).abs() < share_tolerance
   expect_same_water(condition, plain, water_tolerance)
@@ -293,6 +297,7 @@ fn expect_daily_agreement(case: Case) {
       expect (eve.built - plain.built).abs() < one_day_share_tolerance + supply_error
       expect (eve.kept - plain.kept).abs() < harm_tolerance + supply_error
       expect (eve.plants - plain.plants).abs() < one_day_share_tolerance
+      expect (eve.stand - plain.stand).abs() < harm_tolerance
     }
 
     // The milligram allows for floating point.
@@ -309,6 +314,7 @@ fn as_plain(report: DayReport, has_hail: Bool, has_drought: Bool) -> Plain {
     leaves: fraction(condition.leaves),
     watered_leaves: fraction(twin_of(report.twins, has_hail, has_drought: false).leaves),
     plants: fraction(condition.plants),
+    stand: fraction(condition.stand),
     built: fraction(condition.yield_built),
     kept: fraction(condition.yield_kept),
     water: condition.water.map(water => mm(water)),
