@@ -138,6 +138,39 @@ static void test_bad_data(void) {
   REFUSES(days[storm_day].hail.leaves = hailtwin_whole + 1, "Share");
 }
 
+static void expect_both_calls_accept(const Claim *claim) {
+  hailtwin_AssessmentOrNotRipe result = assess(claim, season_days);
+  assert(result.kind == hailtwin_AssessmentOrNotRipe_ok);
+  hailtwin_drop_Assessment(&result.ok);
+
+  hailtwin_DaySlice days = {claim->days, season_days};
+  hailtwin_Assessment so_far = hailtwin_assess_so_far(&claim->field, &claim->crop, days);
+  hailtwin_drop_Assessment(&so_far);
+}
+
+// The limits hold on every day, even once the crop is ripe.
+static void test_the_limits_on_a_days_water(void) {
+  for (size_t i = 0; i < season_days; i++) {
+    Claim wettest;
+    fill_claim(&wettest, 6);
+    wettest.field.soil.intake = MM(10000);
+    wettest.days[i].weather.rain = MM(900);
+    wettest.days[i].weather.evaporation = MM(40);
+    expect_both_calls_accept(&wettest);
+
+    REFUSES(days[i].weather.rain = MM(900) + 1, "DailyRain");
+    REFUSES(days[i].weather.evaporation = MM(40) + 1, "DailyEvaporation");
+  }
+
+  const int64_t markers[] = {MM(999), MM(9999) / 10, MM(9999), MM(99999) / 10, INT64_MAX};
+  for (size_t i = 0; i < COUNT(markers); i++) {
+    REFUSES(days[storm_day].weather.rain = markers[i], "DailyRain");
+    REFUSES(days[storm_day].weather.evaporation = markers[i], "DailyEvaporation");
+  }
+
+  REFUSES(field.soil.intake = MM(10000) + 1, "DailyWater");
+}
+
 static void test_memory(void) {
   Claim claim;
   fill_claim(&claim, 1);
@@ -229,6 +262,7 @@ int main(void) {
   test_dry_soil_that_is_never_asked_for_water();
   test_a_layer_that_goes_on_below_the_roots();
   test_bad_data();
+  test_the_limits_on_a_days_water();
   test_memory();
   test_threads_share_tables();
   test_the_largest_claim();
