@@ -9,9 +9,6 @@
 - **How deep does the sun dry the soil?** Here it dries the first layer, whatever its thickness. So
   the same loam in the sample summer loses 22,211 kg to dry weather with a first layer of 150 mm,
   and 16,875 kg with one of 50 mm. The alternative is a drying depth that's given with the soil.
-- **Should unbelievable weather be refused?** Here a day may have up to 10 m of rain or evaporation,
-  so a file's marker for a missing reading, such as 999.9, is taken as real. One such evaporation
-  cuts the sample's hail loss from 34,158 kg to 23,648. The alternative is limits that you choose.
 - **Who bears the shared remainder?** SPEC.md doesn't say how to split a loss. Hail is charged with
   what the field would have given without it, in the weather that it really had, and dry weather
   likewise. What's left is reported as shared, and the claims program decides whether to pay it.

@@ -38,7 +38,9 @@ Those tables are made up, so use your own. dist/c/hailtwin.h describes every fie
 
 - `days` runs from sowing to harvest. Each has its weather, and its hail damage, which is zero on
   most days.
-- Fill in any missing readings first. An evaporation of 0 or 999.9 mm is taken as real.
+- Fill in any missing readings first. Both calls refuse a day with more than 40 mm of evaporation or
+  900 mm of rain, and so a marker such as 999.9. A marker within those limits, such as 0 or a rain
+  of 99.9 mm, can't be told from weather.
 - The layers' thickness affects the answer. The sun dries all of the first layer and nothing below
   it, and water spreads evenly through each. So divide every field's soil the same way, such as
   150 mm at the top, and then no more than 300 mm at a time.

@@ -41,8 +41,8 @@ refuses '5s/.*/10 20 0-4/' 'line 5: expected 4 or 7 numbers'
 refuses '5s/.*/10 20 nan 4/' 'line 5: expected 4 or 7 numbers'
 refuses '5s/.*/10 20 1e30 4/' 'line 5: expected 4 or 7 numbers'
 refuses '5s/.*/-9999 20 0 4/' "isn't a valid Temperature"
-refuses '82s/5.8$/999.9/' "isn't a valid"
-refuses '82s/ 0 / 999.9 /' "isn't a valid"
+refuses '82s/5.8$/999.9/' "isn't a valid DailyEvaporation"
+refuses '82s/ 0 / 999.9 /' "isn't a valid DailyRain"
 refuses '5s/.*/10 20 0 4 101 0 0/' "isn't a valid Share"
 refuses '78s/ 55/@55/' 'line 78: has a zero byte'
 refuses '100,$d' "the crop isn't ripe"

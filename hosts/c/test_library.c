@@ -133,8 +133,8 @@ static void test_bad_data(void) {
   REFUSES(stages[3].charts.leaves.losses.data[9] = 0, "Chart ");
   REFUSES(stages[0].charts.plants.losses.data[9] = PERCENT(99), "Charts");
   REFUSES(days[season_days - 1].weather.low = DEGREES(26), "Weather");
-  REFUSES(days[0].weather.rain = -1, "DailyWater");
-  REFUSES(days[0].weather.evaporation = -9999, "DailyWater");
+  REFUSES(days[0].weather.rain = -1, "DailyRain");
+  REFUSES(days[0].weather.evaporation = -9999, "DailyEvaporation");
   REFUSES(days[storm_day].hail.leaves = hailtwin_whole + 1, "Share");
 }
 
@@ -224,7 +224,7 @@ static void test_the_largest_claim(void) {
 
   for (size_t i = 0; i < day_count; i++) {
     days[i].weather = (hailtwin_Weather){.low = DEGREES(-90), .high = DEGREES(70),
-                                         .rain = i % 3 ? 0 : MM(10000), .evaporation = MM(10000)};
+                                         .rain = i % 30 ? 0 : MM(900), .evaporation = MM(40)};
     days[i].hail = (hailtwin_Damage){.leaves = PERCENT(1), .plants = 100, .grain = 100};
   }
   for (size_t i = 0; i < layer_count; i++) {
