@@ -6,23 +6,6 @@
   rain, losing every leaf on day 76, at silking, costs 129,500 kg. If a storm had already stripped
   them on day 70, the day before silking, the two cost 110,509 kg. The alternative is to charge for
   leaves that are still missing when a steeper stage begins.
-- **How deep does the sun dry the soil?** Here it dries the first layer, whatever its thickness. So
-  the same loam in the sample summer loses 22,211 kg to dry weather with a first layer of 150 mm,
-  and 16,875 kg with one of 50 mm. The alternative is a drying depth that's given with the soil.
-- **Who bears the shared remainder?** SPEC.md doesn't say how to split a loss. Hail is charged with
-  what the field would have given without it, in the weather that it really had, and dry weather
-  likewise. What's left is reported as shared, and the claims program decides whether to pay it.
-- **May a loss be negative?** Here it may. Stripped plants drink less, so in a bad drought a storm
-  can leave the field better off than its twin. Cutting that to zero would break the sum.
-- **Which stage is "reached on that day"?** The one at the end of the day, after its warmth is
-  counted. A storm strikes after that day's growth.
-- **What do the insurer's loss charts include?** They're taken to hold only the lasting harm. The
-  growth that's missed while leaves are gone is simulated, so a chart that includes it counts it
-  twice.
-- **Can a crop that needs no water be short of it?** Here it can't, however dry its soil. So a day
-  whose evaporation is 0 is never charged to dry weather, and a caller mustn't give 0 for a missing
-  reading. But plants that hail has stripped bare are taken to need water still. Otherwise losing
-  every leaf would spare them the drought, and leave more harvest than losing nearly all.
 
 ## Rules that must always hold
 1. My field and its undamaged twin are the same in every way until the day that hail damages it.
@@ -43,6 +26,9 @@
 - A day's degree-days are the mean of its low and its high, each held between the crop's base and
   top temperatures, less the base. They're rounded down to a hundredth each day.
 - A day that crosses into a new stage takes that stage's rates of regrowth and drought harm.
+- A storm is judged at the stage reached at the end of its day, after that day's warmth and growth.
+- Charts hold only lasting harm. The growth that's missed while leaves are gone is simulated, so a
+  chart that included it would count it twice.
 - A ripe crop stops growing and drinking. Hail still harms it, by the last stage's charts.
 - Damage is a share of what stood before that storm. Two storms on one day are given as one.
 - A storm is charged only for the damage that it adds. For leaves, and likewise for plants, its own
@@ -58,11 +44,16 @@
   Missing leaves reduce the cover further.
 - A crop needs no water on a day with no evaporation, or if it's ripe or dead, or its table gives it
   no cover or no thirst. Otherwise it needs at least a micrometer, even with no leaves or ground left.
+- A crop that needs no water is never short, however dry its soil. So a day whose evaporation is 0
+  is never charged to dry weather.
 - A crop that's short gets at least a micrometer less than it needs.
 - A crop can't drink more in a day than its root zone holds, however hard it rains.
 - Regrowth slows in step with the water supply.
 - A watered twin is given just what it lacks, straight to its roots. That water isn't in its soil or
   its flows.
+- The sun dries the first layer, whatever its thickness, so the caller chooses that depth.
 - Water above field capacity drains the same day. Waterlogging, frost and heat do no harm.
 - Each harvest is rounded down to a kilogram before the losses are worked out.
+- The shared remainder is reported, and the claims program decides who bears it.
+- A hail loss may be negative, where a storm saved more water than it did harm.
 - A field has one soil and one damage figure a day. Assess unevenly hit parts separately.
