@@ -49,6 +49,23 @@ pub fn Chart.loss_at(self, damage: Share) -> Share {
   units.between(below, @losses[next], damage % chart_step, chart_step)
 }
 
+proof fn worse_is_never_lighter(chart: Chart, less: Share, more: Share) {
+  require less <= more
+  claim chart.loss_at(less) <= chart.loss_at(more)
+
+  point = less / chart_step
+  if more < whole and point == more / chart_step {
+    below = if point == 0 { 0 } else { chart.losses[point - 1] }
+    units.between_rises(
+      below,
+      chart.losses[point],
+      less % chart_step,
+      more % chart_step,
+      chart_step,
+    )
+  }
+}
+
 // Returns the share of the remaining harvest that's lost for good when the leaves or the plants
 // that stand fall from `before` to `after`. What was already missing isn't charged again.
 pub fn Chart.added_loss(self, before: Share, after: Share) -> Share {
@@ -61,10 +78,12 @@ pub fn Chart.added_loss(self, before: Share, after: Share) -> Share {
   claim if after < before and left == 0 { result == whole }
   claim if left > 0 { result * left <= added * whole < (result + 1) * left }
   claim if before == whole { result == @loss_at(whole - after) }
+  claim if after < before and @loss_at(whole - after) == whole { result == whole }
 
   if after == before { return 0 }
   charged = @loss_at(whole - before)
   if charged == whole { return whole }
+  proof worse_is_never_lighter(self, whole - before, whole - after)
   (@loss_at(whole - after) - charged) * whole / (whole - charged)
 }
 
@@ -81,7 +100,8 @@ pub fn Charts.harm(self, damage: Damage, leaves: Share, plants: Share) -> Harm {
 
   // A storm is never judged lighter than its worst kind of damage, or heavier than all of them.
   claim max(of_leaves, max(of_plants, of_grain)) <= result.total <= of_leaves + of_plants + of_grain
-  claim if damage.is_none() { result.total == 0 }
+  claim if damage.is_none() { result == Harm { total: 0, plants: 0 } }
+  claim if plants > 0 and portion(plants, whole - damage.plants) == 0 { result.plants == whole }
   claim if damage.plants == whole and plants > 0 { result.total == whole }
 
   leaves_left = portion(leaves, whole - damage.leaves)
@@ -89,5 +109,6 @@ pub fn Charts.harm(self, damage: Damage, leaves: Share, plants: Share) -> Harm {
   for_plants = @plants.added_loss(plants, plants_left)
   after_grain = portion(whole - for_plants, whole - @grain.loss_at(damage.grain))
   after_leaves = portion(after_grain, whole - @leaves.added_loss(leaves, leaves_left))
+  proof units.portions_multiply(whole - of_plants, whole - of_grain, whole - of_leaves)
   Harm { total: whole - after_leaves, plants: for_plants }
 }

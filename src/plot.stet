@@ -1,7 +1,7 @@
 // Grows one version of a field by a day.
 
 import ./crop { Crop, Growth }
-import ./hail { Damage, Harm }
+import ./hail { Charts, Damage, Harm }
 import ./soil { Demand, Flows, Soil, is_supply }
 import ./units { Depth, Share, portion, whole }
 import ./weather { Weather }
@@ -127,7 +127,10 @@ pub spec fn Condition.struck(self, damage: Damage, harm: Harm) -> Condition {
 pub fn Condition.need(self, weather: Weather, growth: Growth) -> Depth {
   spec exact = weather.evaporation * @cover(growth) * growth.thirst
 
-  claim (result - 2) * whole * whole < exact < (result + 2) * whole * whole
+  claim if @plants > 0 {
+    (result - 2) * whole * whole < exact < (result + 2) * whole * whole
+  }
+
   claim (result == 0)
     == (weather.evaporation == 0 or growth.thirst == 0 or growth.cover == 0 or @plants == 0)
 
@@ -165,6 +168,12 @@ pub spec fn Condition.is_no_better_than(self, other: Condition) -> Bool {
     and @yield_kept <= other.yield_kept
 }
 
+// Says that no more of the ground has been bared than of the harvest has been lost for good, and
+// that a dead crop fills none.
+pub spec fn Condition.has_paid_for_gaps(self) -> Bool {
+  @yield_kept <= @stand and if @plants == 0 { @stand == 0 }
+}
+
 pub proof fn watering_never_hurts(
   dry: Condition,
   wet: Condition,
@@ -190,4 +199,14 @@ pub proof fn a_storm_keeps_the_order(
 ) {
   require worse.is_no_better_than(better)
   claim worse.struck(damage, harm).is_no_better_than(better.struck(damage, harm))
+}
+
+pub proof fn a_storm_pays_for_its_gaps(before: Condition, charts: Charts, damage: Damage) {
+  require before.has_paid_for_gaps()
+
+  spec harm = charts.harm(damage, before.leaves, before.plants)
+
+  claim before.struck(damage, harm).has_paid_for_gaps()
+
+  prove harm.plants <= harm.total
 }

@@ -98,6 +98,7 @@ fn DayReport.next(self, soil: Soil, crop: Crop, day: Day) -> DayReport {
     @twins.actual, @twins.without_drought, soil, crop, day.weather, growth,
   )
   proof plot.a_storm_keeps_the_order(twins.actual, twins.without_drought, day.hail, harm)
+  proof plot.a_storm_pays_for_its_gaps(watered, crop.stages[growth.stage].charts, day.hail)
   twins.actual.strike(day.hail, harm)
   twins.without_drought.strike(day.hail, harm)
   DayReport { warmth: growth.warmth, stage: growth.stage, hail_harm: harm.total, twins }
@@ -151,7 +152,7 @@ pub spec fn DayReport.is_sound(self, soil: Soil, crop: Crop) -> Bool {
     and @twins.actual.stand == @twins.without_drought.stand
     and is_undamaged(ideal)
     and is_undamaged(@twins.without_hail)
-    and is_paid_for(@twins.without_drought)
+    and @twins.without_drought.has_paid_for_gaps()
     and (every twin in all_of(@twins) {
       soil.holds(twin.water) and twin.yield_built <= ideal.yield_built
     })
@@ -159,12 +160,6 @@ pub spec fn DayReport.is_sound(self, soil: Soil, crop: Crop) -> Bool {
 
 spec fn is_undamaged(twin: Condition) -> Bool {
   twin.leaves == whole and twin.plants == whole and twin.stand == whole
-}
-
-// Says that hail has bared no more of the ground than it took of the harvest, and that a dead crop
-// fills none.
-spec fn is_paid_for(watered: Condition) -> Bool {
-  watered.yield_kept <= watered.stand and if watered.plants == 0 { watered.stand == 0 }
 }
 
 spec fn all_of(twins: Twins<Condition>) -> [Condition; 4] {

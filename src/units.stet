@@ -38,6 +38,10 @@ pub fn portion(amount: Int, share: Share) -> Int {
   (amount * share + whole / 2) / whole
 }
 
+pub proof fn portions_multiply(a: Share, b: Share, c: Share) {
+  claim (portion(portion(a, b), c) * whole * whole - a * b * c).abs() <= whole * whole
+}
+
 // Returns the point that's `done` out of `length` along the line from `start` to `end`, rounded
 // down.
 pub fn between(start: Share, end: Share, done: Share, length: Share) -> Share {
