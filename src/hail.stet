@@ -49,7 +49,7 @@ pub fn Chart.loss_at(self, damage: Share) -> Share {
   units.between(below, @losses[next], damage % chart_step, chart_step)
 }
 
-proof fn worse_is_never_lighter(chart: Chart, less: Share, more: Share) {
+pub proof fn worse_is_never_lighter(chart: Chart, less: Share, more: Share) {
   require less <= more
   claim chart.loss_at(less) <= chart.loss_at(more)
 
