@@ -305,11 +305,7 @@ proof fn ratios_join(a: Share, b: Share, c: Share, x: Share, y: Share, z: Share)
   prove x * a * y >= c * whole * whole
   prove x * y >= (z - 1) * whole
 
-  if y > 0 {
-    prove (x - 1) * a * (y - 1) <= b * whole * (y - 1)
-    prove (x - 1) * (y - 1) * a <= z * whole * a
-    prove (x - 1) * (y - 1) <= z * whole
-  }
+  if y > 0 { prove (x - 1) * a * (y - 1) <= b * whole * (y - 1) }
 }
 
 proof fn kinds_join(x: Share, y: Share, z: Share, u: Share, v: Share, w: Share) {

@@ -52,18 +52,6 @@ pub fn Chart.loss_at(self, damage: Share) -> Share {
 pub proof fn worse_is_never_lighter(chart: Chart, less: Share, more: Share) {
   require less <= more
   claim chart.loss_at(less) <= chart.loss_at(more)
-
-  point = less / chart_step
-  if more < whole and point == more / chart_step {
-    below = if point == 0 { 0 } else { chart.losses[point - 1] }
-    units.between_rises(
-      below,
-      chart.losses[point],
-      less % chart_step,
-      more % chart_step,
-      chart_step,
-    )
-  }
 }
 
 // Returns the share of the remaining harvest that's lost for good when the leaves or the plants
