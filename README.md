@@ -86,7 +86,16 @@ All of this holds for every input that the library accepts.
   accumulated warmth has reached, and is never an earlier one than the day before's.
 - A storm's lasting harm comes from that stage's charts, read along the straight line between their
   points. Each kind of damage takes its share of what the others left, to within a billionth.
-- A storm takes just its shares of the leaves, the plants and the harvest, from both damaged twins.
+- For leaves and for plants, that share is (A − B) / (100% − B), rounded down to a billionth. B and A
+  are the chart's readings for what the watered twin was missing after the day's growth, just before
+  the storm and just after it. It's nothing if no more went missing, and otherwise everything if B
+  was 100%. Grain is read afresh.
+- Within one stage, with no regrowth between them, several storms do the same lasting harm to leaves
+  and plants as one storm that leaves as much standing, to within 8 billionths for each day after
+  the first. That's proved of what the watered twin keeps, for storms that take no grain.
+- A storm takes just its shares of the leaves, the plants, their ground and the harvest, from both
+  damaged twins. Its share of the ground is what the plant chart charged. So killed plants never
+  bare more of the ground than hail has taken of the harvest, and a dead crop fills none.
 - Leaves never increase on a day whose stage forbids regrowth, and dead plants never come back. A
   field with no plants left grows no leaves, and earns no more yield.
 
@@ -104,8 +113,10 @@ All of this holds for every input that the library accepts.
 - The water supply of the field and of its undamaged twin is what the roots took over what the crop
   needed, to within a micrometer of water. It's 100% just when they took all of it, or none was
   needed, as by a ripe crop. Bare plants need only a micrometer, so for them that's all it says.
-- That need is the day's evaporation, times the crop's thirst, times the ground that its remaining
-  leaves cover, to within two micrometers.
+- That need is the day's evaporation, times the crop's thirst, times its table's cover, times the
+  shares of its leaves and its ground that are left, to within two micrometers. A living crop needs
+  at least a micrometer, unless the evaporation, the thirst or the table's cover is 0, or it's ripe.
+  A dead one needs none.
 
 **Harvests and losses**
 - Each harvest is the expected yield, times the shares that its own twin had earned and kept on the
@@ -125,7 +136,8 @@ Nothing overflows or indexes out of range.
 
 The proofs stop short of these amounts:
 
-- The soil's water at sowing, how much the sun takes, and which layers the water ends up in.
+- The soil's water at sowing, how much the sun takes from the ground that isn't shaded, and which
+  layers the water ends up in.
 - How much of its need the roots can get from soil that isn't full.
 - Cover, root depth and yield between the ends of the crop's stages. At the ends, they're proved to
   be the table's.
@@ -140,13 +152,17 @@ floating-point version, on generated seasons of up to 120 days, 5 layers and 6 s
 |-|-|-|
 | Each layer's water, and each flow | 0.2 mm | 0.01 mm |
 | Water supply | Not compared | What 0.01 mm of soil water would change |
-| Plants, and the shares earned and kept | 0.1% | 0.000001%, plus any gap in the supply |
+| Plants, their ground, and the shares earned and kept | 0.1% | 0.000001%, plus any gap in the supply |
 | Leaves | 0.5% | 0.000001%, plus any gap in the supply |
 | A storm's lasting harm | Not compared | 0.000001% |
 | Harvests | 1 kg and 0.1% of the expected harvest | Only the fraction of a kilogram is dropped |
 
+After earlier damage, a storm's rounding is divided by 100% − B. So for leaves and for plants, that
+day's harm, ground and share kept are allowed a further 0.0000006% over 100% − B.
+
 It's only tested, on generated seasons, that the soil below the deepest roots changes no harvest.
 The C caller, and calls from C on several threads or with the largest claim, are only tested too.
+So are the owner's settlements for the sample maize, in hosts/c/test_summers.c.
 The plain version follows the same rules as the library, so it can't show that they suit a real
 field. None of it has been compared with real harvests.
 
