@@ -1,8 +1,9 @@
-import arrays
 import ./samples { straight_chart }
 
 fn chart_of(percents: [Share; 10]) -> Chart {
-  Chart { losses: arrays.map(percents, loss => loss * percent) }
+  var losses = percents
+  for edit loss in losses { loss *= percent }
+  Chart { losses }
 }
 
 fn curved_chart() -> Chart { chart_of([2, 4, 8, 14, 22, 32, 44, 58, 74, 92]) }
