@@ -1,11 +1,7 @@
 # Notes
 
 ## Open questions for the owner
-- **Should an early storm be able to lower the loss?** Here it can, because leaves that are already
-  missing aren't charged again at a later stage with a steeper chart. On the sample maize with enough
-  rain, losing every leaf on day 76, at silking, costs 129,500 kg. If a storm had already stripped
-  them on day 70, the day before silking, the two cost 110,509 kg. The alternative is to charge for
-  leaves that are still missing when a steeper stage begins.
+None.
 
 ## Rules that must always hold
 1. My field and its undamaged twin are the same in every way until the day that hail damages it.
@@ -20,6 +16,11 @@
 9. Within one stage, with no regrowth between them, several storms do the same lasting harm to my
    leaves and plants as one storm that leaves as much standing, apart from rounding.
 10. My dry-weather loss is never negative.
+11. In a forecast, each outlook's harvests and losses are exactly what I'd get by assessing the known
+    days followed by its remaining days, whatever other outlooks are given.
+12. My expected losses add up to the kilogram, the dry-weather loss is never negative, and hail isn't
+    blamed if there has been none.
+13. Each expected harvest lies between the least and the most that the outlooks gave for it.
 
 ## Other rules
 - Neither hail nor drought changes the pace of the stages, so all four twins share a stage.
@@ -34,6 +35,8 @@
 - A storm is charged only for the damage that it adds. For leaves, and likewise for plants, its own
   stage's chart is read at the share missing just before it (B) and just after it (A), and it takes
   (A − B) / (100% − B) of the harvest that's left. Grain is read afresh for each storm.
+- A storm isn't charged for leaves that were already gone, even at a later stage with a steeper
+  chart. So an earlier storm can lower the loss.
 - A storm that adds no damage of a kind, to the nearest billionth, is charged nothing for that kind.
   If it adds some, and B is already 100%, it takes all that's left.
 - For the chart, leaves are counted as they stand in the field with the hail and enough water, after
@@ -57,3 +60,20 @@
 - The shared remainder is reported, and the claims program decides who bears it.
 - A hail loss may be negative, where a storm saved more water than it did harm.
 - A field has one soil and one damage figure a day. Assess unevenly hit parts separately.
+
+## Other rules of a forecast
+- It takes 1 to 1,000 outlooks, each with a weight from 1 to 1,000. Anything out of range is refused,
+  even on a day that isn't used.
+- With N days known, an outlook's first N days are skipped. One with no more days than that, or with
+  none at all, leaves the crop as the known days did.
+- The day of ripening is the first whose warmth ripens the crop, counting the day of sowing as 1. It
+  may be a known day.
+- An outlook that ends unripe counts in the mean and in the range, with what the crop had earned. If
+  the crop ripens in none, the forecast fails, with the most warmth that any reached.
+- Each expected harvest is the weighted mean of the outlooks' harvests, rounded down to a kilogram.
+  The expected losses are worked out from those four.
+- The outlooks are ordered by hail loss, least first, with ties in the order given. The low, the
+  middle and the high one are the first at which the weights so far reach 10%, 50% and 90% of the
+  total.
+- The sample caller gives each file a weight of 1, so one that's named twice counts twice. It ignores
+  the hail in them, even if that's out of range, but it still has to be written as numbers.
