@@ -4,8 +4,9 @@ must not panic
 
 import ./src/crop { Crop }
 import ./src/loss { Kilograms, Losses }
+import ./src/outlook { Outcome, Outlook, max_outlooks }
 import ./src/plot { Condition }
-import ./src/season { Day, DayReport, Twins }
+import ./src/season { Day, DayReport, Ending, Twins }
 import ./src/soil { Soil }
 import ./src/units { Warmth, whole }
 
@@ -31,6 +32,17 @@ pub data Assessment {
   days: List<DayReport>,
   harvests: Twins<Kilograms>,
   losses: Losses,
+}
+
+pub data Forecast {
+  // The layers that each day's `water` is in, as in an Assessment.
+  soil: Soil,
+  // One report for each known day.
+  days: List<DayReport>,
+  // One for each outlook, in the order given.
+  outcomes: List<Outcome>,
+  // The total weight of the outlooks in which the crop didn't ripen.
+  unripe_weight: Int,
 }
 
 // The days ran out when the crop had had `warmth`, and it needs `needed` to ripen.
@@ -85,18 +97,48 @@ export fn assess_so_far(field: Field, crop: Crop, days: [Day]) -> Assessment {
   soil = field.soil.cut_at(crop.deepest_roots())
   reports = season.grow(soil, crop, days)
   last = reports.last() else DayReport.at_sowing(soil)
-  weighed = Twins<Kilograms> {
-    actual: field.harvest(last.twins.actual),
-    without_hail: field.harvest(last.twins.without_hail),
-    without_drought: field.harvest(last.twins.without_drought),
-    without_either: field.harvest(last.twins.without_either),
-  }
+  weighed = field.harvests(last.twins)
 
   proof no_twin_does_better(field, last.twins.without_either, last.twins.without_hail)
   proof no_twin_does_better(field, last.twins.without_either, last.twins.without_drought)
   proof no_twin_does_better(field, last.twins.without_drought, last.twins.actual)
 
   Assessment { soil, days: reports, harvests: weighed, losses: loss.split(weighed) }
+}
+
+// Finishes a season in the weather of other years, with no more hail. `known` is the days so far,
+// from sowing, and as many of each outlook's days are skipped. If the crop ripens in no outlook, it
+// fails with the most warmth that any reached.
+export fn forecast(field: Field, crop: Crop, known: [Day], outlooks: [Outlook]) -> Forecast
+    fails NotRipe {
+  require 1 <= outlooks.size <= max_outlooks
+
+  Assessment { soil, days, .. } = assess_so_far(field, crop, known)
+  var outcomes = List<Outcome>(), warmth: Warmth = 0
+  for year in outlooks {
+    Ending { last, ripened_on } = season.finish(soil, crop, days, year.weather)
+    harvests = field.harvests(last.twins)
+    outcomes.push(Outcome {
+      weight: year.weight,
+      harvests,
+      losses: loss.split(harvests),
+      ripened_on,
+    })
+
+    warmth = max(warmth, last.warmth)
+  }
+
+  if warmth < crop.ripe_at() { fail NotRipe { warmth, needed: crop.ripe_at() } }
+  Forecast { soil, days, outcomes, unripe_weight: outlook.unripe_weight(outcomes) }
+}
+
+fn Field.harvests(self, twins: Twins<Condition>) -> Twins<Kilograms> {
+  Twins {
+    actual: @harvest(twins.actual),
+    without_hail: @harvest(twins.without_hail),
+    without_drought: @harvest(twins.without_drought),
+    without_either: @harvest(twins.without_either),
+  }
 }
 
 // Returns a twin's harvest, rounded down.

@@ -1,6 +1,7 @@
 import ./src/hail { Damage }
-import ./src/samples { mild_season, sample_crop, sample_soil }
+import ./src/samples { mild_day, mild_season, sample_crop, sample_soil }
 import ./src/units { Share, degree, millimeter, percent }
+import ./src/weather { Weather }
 
 // One hectare that should give 10,000 kg.
 fn hectare() -> Field {
@@ -131,4 +132,42 @@ test "a harvest is only rounded once, at the end" {
   // These two shares come to just under a half, which is a half to the nearest billionth.
   expect weight_of(10_000, 10_000, 50 * percent, whole - 1) == 4999
   expect weight_of(10_000_000_000, 1_000_000, 50 * percent, whole - 1) == 499_999_999_500
+}
+
+fn mild_year(days: Size, rain_mm: Int) -> Outlook {
+  Outlook { weather: List.filled(days, mild_day(rain_mm)), weight: 1 }
+}
+
+// Returns the day of ripening in an outlook of so many days, which is given beside a long one.
+fn ripening_day(known: Size, days: Size) -> Size? {
+  so_far = List.filled(known, Day { weather: mild_day(5) })
+  outlooks = [mild_year(days, 5), mild_year(40, 5)]
+  forecast(hectare(), sample_crop(), so_far, outlooks).outcomes[0].ripened_on
+}
+
+test ripening_day {
+  0, 0   => none
+  0, 29  => none
+  0, 30  => 30
+  29, 29 => none
+  29, 30 => 30
+  29, 40 => 30
+  30, 0  => 30
+  35, 40 => 30
+}
+
+test "an outlook's weather on the known days is skipped" {
+  // Its first 15 days would neither warm the crop nor water it.
+  var year = mild_year(30, 5)
+  for edit day in year.weather[..15] { day = Weather { ..day, low: 0, high: 0, rain: 0 } }
+  days = stormy(5, 14, Damage { leaves: 50 * percent })
+  expect forecast(hectare(), sample_crop(), days[..15], [year]).outcomes[0].losses.hail == 5950
+}
+
+test "a crop that ripens in no outlook is refused, with the most warmth that any reached" {
+  outlooks = [mild_year(3, 5), mild_year(29, 5), mild_year(20, 5)]
+  expect forecast(hectare(), sample_crop(), mild_season(5)[..10], outlooks) fails NotRipe {
+    warmth: 29_000,
+    needed: 30_000,
+  }
 }

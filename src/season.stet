@@ -32,6 +32,9 @@ pub data DayReport {
   twins: Twins<Condition>,
 }
 
+// A season's last day, and the day on which its crop ripened, counting the first as 1.
+pub data Ending { last: DayReport, ripened_on: Size? }
+
 // Returns a report for each day.
 pub fn grow(soil: Soil, crop: Crop, days: [Day]) -> List<DayReport> {
   claim result.size == days.size
@@ -62,6 +65,22 @@ pub fn grow(soil: Soil, crop: Crop, days: [Day]) -> List<DayReport> {
   }
 
   reports
+}
+
+// Carries on from the `known` days in a year's weather, with no more hail. That weather starts at
+// sowing, so as many of its days are skipped as are known.
+pub fn finish(soil: Soil, crop: Crop, known: [DayReport], year: [Weather]) -> Ending {
+  proved require eve_of(known.size, known, soil).is_sound(soil, crop)
+
+  var last = known.last() else DayReport.at_sowing(soil)
+  var ripened_on: Size? =
+    known.find_where(report => report.warmth == crop.ripe_at()).map(i => i + 1)
+  for today in known.size..year.size {
+    last = last.next(soil, crop, Day { weather: year[today] })
+    if ripened_on is none and last.warmth == crop.ripe_at() { ripened_on = today + 1 }
+  }
+
+  Ending { last, ripened_on }
 }
 
 pub fn DayReport.at_sowing(soil: Soil) -> DayReport {

@@ -18,6 +18,9 @@ season=hosts/c/dry-summer.txt
 compile test_summers
 "$work/test_summers" < $season
 
+compile test_forecasts
+"$work/test_forecasts" < $season
+
 compile adjust
 "$work/adjust" < $season > "$work/report"
 diff hosts/c/dry-summer.expected "$work/report"

@@ -4,6 +4,7 @@ import random { Rng }
 import /hailtwin { Field }
 import /src/crop { Crop, Stage }
 import /src/hail { Chart, Charts, Damage }
+import /src/outlook { Outlook }
 import /src/season { Day }
 import /src/soil { Layer, Soil }
 import /src/units { Share, degree, millimeter, percent, whole }
@@ -36,6 +37,22 @@ pub fn draw_uneven_case(seed: u64) -> Case {
   }
 
   case
+}
+
+// Some end before a case's days do, and some come twice, so that their losses tie.
+pub fn draw_outlooks(seed: u64) -> List<Outlook> {
+  var rng = random.new(seed +% 1), outlooks = List<Outlook>()
+  heaviest = if rng.below(2) == 0 { 3 } else { 1000 }
+  for _ in 0..rng.between(1, 6) {
+    rainy_days = rng.between(0, 40)
+    weather = List.filled_by(rng.between(0, 150), _ => draw_day(edit rng, rainy_days).weather)
+    for _ in 0..rng.between(1, 2) {
+      outlooks.push(Outlook { weather, weight: rng.between(1, heaviest) })
+    }
+  }
+
+  rng.shuffle(edit outlooks)
+  outlooks
 }
 
 fn draw_share(edit rng: Rng, low_percent: Int, high_percent: Int) -> Int {

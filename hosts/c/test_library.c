@@ -95,7 +95,14 @@ static void test_a_layer_that_goes_on_below_the_roots(void) {
   hailtwin_drop_Assessment(&result.ok);
 }
 
-static void expect_both_calls_refuse(const Claim *claim, const char *reason) {
+// The claim's days are the known ones, and its only outlook adds none.
+static hailtwin_ForecastOrNotRipe forecast(const Claim *claim) {
+  hailtwin_Outlook outlook = {.weight = 1};
+  hailtwin_DaySlice days = {claim->days, season_days};
+  return hailtwin_forecast(&claim->field, &claim->crop, days, (hailtwin_OutlookSlice){&outlook, 1});
+}
+
+static void expect_every_call_refuses(const Claim *claim, const char *reason) {
   hailtwin_Heap heap = {0};
   assert(hailtwin_TRY(&heap, assess(claim, season_days)) == hailtwin_PANICKED);
   assert(strstr(hailtwin_stopped(), reason) != NULL);
@@ -105,14 +112,18 @@ static void expect_both_calls_refuse(const Claim *claim, const char *reason) {
   assert(hailtwin_TRY(&other, hailtwin_assess_so_far(&claim->field, &claim->crop, days)) ==
          hailtwin_PANICKED);
   assert(strstr(hailtwin_stopped(), reason) != NULL);
+
+  hailtwin_Heap third = {0};
+  assert(hailtwin_TRY(&third, forecast(claim)) == hailtwin_PANICKED);
+  assert(strstr(hailtwin_stopped(), reason) != NULL);
 }
 
-#define REFUSES(edit, type)                                  \
-  do {                                                       \
-    Claim claim;                                             \
-    fill_claim(&claim, 6);                                   \
-    claim.edit;                                              \
-    expect_both_calls_refuse(&claim, "isn't a valid " type); \
+#define REFUSES(edit, type)                                   \
+  do {                                                        \
+    Claim claim;                                              \
+    fill_claim(&claim, 6);                                    \
+    claim.edit;                                               \
+    expect_every_call_refuses(&claim, "isn't a valid " type); \
   } while (0)
 
 static void test_bad_data(void) {
@@ -138,7 +149,7 @@ static void test_bad_data(void) {
   REFUSES(days[storm_day].hail.leaves = hailtwin_whole + 1, "Share");
 }
 
-static void expect_both_calls_accept(const Claim *claim) {
+static void expect_every_call_accepts(const Claim *claim) {
   hailtwin_AssessmentOrNotRipe result = assess(claim, season_days);
   assert(result.kind == hailtwin_AssessmentOrNotRipe_ok);
   hailtwin_drop_Assessment(&result.ok);
@@ -146,6 +157,10 @@ static void expect_both_calls_accept(const Claim *claim) {
   hailtwin_DaySlice days = {claim->days, season_days};
   hailtwin_Assessment so_far = hailtwin_assess_so_far(&claim->field, &claim->crop, days);
   hailtwin_drop_Assessment(&so_far);
+
+  hailtwin_ForecastOrNotRipe finished = forecast(claim);
+  assert(finished.kind == hailtwin_ForecastOrNotRipe_ok);
+  hailtwin_drop_Forecast(&finished.ok);
 }
 
 // The limits hold on every day, even once the crop is ripe.
@@ -156,7 +171,7 @@ static void test_the_limits_on_a_days_water(void) {
     wettest.field.soil.intake = MM(10000);
     wettest.days[i].weather.rain = MM(900);
     wettest.days[i].weather.evaporation = MM(40);
-    expect_both_calls_accept(&wettest);
+    expect_every_call_accepts(&wettest);
 
     REFUSES(days[i].weather.rain = MM(900) + 1, "DailyRain");
     REFUSES(days[i].weather.evaporation = MM(40) + 1, "DailyEvaporation");

@@ -1,0 +1,193 @@
+// Tests the forecasts that the owner gave for the maize in maize.h. It reads dry-summer.txt from
+// standard input. Days are counted from 1, and kilograms are exact.
+#undef NDEBUG
+#include <assert.h>
+#include <math.h>
+#include <stdio.h>
+#include <string.h>
+
+#include "hailtwin.h"
+#include "maize.h"
+
+enum { summer_days = 143, usual_known = 86 };
+
+// The sample summer, with its storm.
+static hailtwin_Day sample[summer_days];
+static hailtwin_Weather dry[summer_days], wet[summer_days];
+static hailtwin_Weather rainless[summer_days], cool[summer_days];
+
+static void read_years(void) {
+  char line[200];
+  size_t count = 0;
+  while (fgets(line, sizeof line, stdin) != NULL) {
+    if (line[0] == '#') continue;
+    double low, high, rain, evaporation, leaves = 0, plants = 0, grain = 0;
+    assert(count < summer_days);
+    assert(sscanf(line, "%lf %lf %lf %lf %lf %lf %lf", &low, &high, &rain, &evaporation, &leaves,
+                  &plants, &grain) >= 4);
+    dry[count] = (hailtwin_Weather){
+        .low = llround(low * hailtwin_degree),
+        .high = llround(high * hailtwin_degree),
+        .rain = llround(rain * hailtwin_millimeter),
+        .evaporation = llround(evaporation * hailtwin_millimeter),
+    };
+    sample[count] = (hailtwin_Day){
+        .weather = dry[count],
+        .hail = {.leaves = PERCENT(leaves), .plants = PERCENT(plants), .grain = PERCENT(grain)},
+    };
+    wet[count] = rainless[count] = cool[count] = dry[count];
+    wet[count].rain = MM(20);
+    rainless[count].rain = 0;
+    cool[count].low -= DEGREES(4);
+    cool[count].high -= DEGREES(4);
+    count++;
+  }
+  assert(count == summer_days);
+}
+
+#define YEAR(days, how_likely) {.weather = {days, summer_days, 0}, .weight = how_likely}
+#define SHORT_YEAR {.weather = {dry, 50, 0}, .weight = 1}
+#define ARRAY(...) ((hailtwin_Outlook[]){__VA_ARGS__})
+#define OUTLOOKS(...) ((hailtwin_OutlookSlice){ARRAY(__VA_ARGS__), COUNT(ARRAY(__VA_ARGS__))})
+
+static hailtwin_ForecastOrNotRipe try_forecast(size_t known, hailtwin_OutlookSlice outlooks) {
+  return hailtwin_forecast(&twelve_hectares, &maize, (hailtwin_DaySlice){sample, known}, outlooks);
+}
+
+static hailtwin_Forecast latest;
+
+static void forecast(size_t known, hailtwin_OutlookSlice outlooks) {
+  hailtwin_ForecastOrNotRipe result = try_forecast(known, outlooks);
+  assert(result.kind == hailtwin_ForecastOrNotRipe_ok);
+  if (latest.outcomes.size > 0) hailtwin_drop_Forecast(&latest);
+  latest = result.ok;
+  assert(latest.days.size == known && latest.outcomes.size == outlooks.size);
+}
+
+// Outlooks are counted from 1 here, as the owner counts them.
+static const hailtwin_Outcome *outcome(size_t number) { return &latest.outcomes.data[number - 1]; }
+
+static bool harvests_are(hailtwin_TwinsKilograms harvests, int64_t actual, int64_t without_hail,
+                         int64_t without_drought, int64_t without_either) {
+  return harvests.actual == actual && harvests.without_hail == without_hail &&
+         harvests.without_drought == without_drought && harvests.without_either == without_either;
+}
+
+static bool losses_are(hailtwin_Losses losses, int64_t total, int64_t hail, int64_t drought,
+                       int64_t shared) {
+  return losses.total == total && losses.hail == hail && losses.drought == drought &&
+         losses.shared == shared;
+}
+
+static bool is_the_sample_settlement(hailtwin_TwinsKilograms harvests, hailtwin_Losses losses) {
+  return harvests_are(harvests, 44142, 78300, 66573, 132000) &&
+         losses_are(losses, 87858, 34158, 22431, 31269);
+}
+
+static void expect_all_end_as_the_sample_did(void) {
+  for (size_t i = 1; i <= latest.outcomes.size; i++) {
+    assert(is_the_sample_settlement(outcome(i)->harvests, outcome(i)->losses));
+    assert(outcome(i)->ripened_on.is_some && outcome(i)->ripened_on.value == 141);
+  }
+  assert(latest.unripe_weight == 0);
+}
+
+static bool is_same_condition(hailtwin_Condition a, hailtwin_Condition b) {
+  return a.leaves == b.leaves && a.plants == b.plants && a.stand == b.stand &&
+         a.yield_built == b.yield_built && a.yield_kept == b.yield_kept &&
+         a.water_supply == b.water_supply && memcmp(&a.flows, &b.flows, sizeof a.flows) == 0 &&
+         a.water.size == b.water.size &&
+         memcmp(a.water.data, b.water.data, a.water.size * sizeof *a.water.data) == 0;
+}
+
+static void test_the_dry_outlook_alone(void) {
+  forecast(usual_known, OUTLOOKS(YEAR(dry, 1)));
+  expect_all_end_as_the_sample_did();
+
+  hailtwin_Assessment so_far =
+      hailtwin_assess_so_far(&twelve_hectares, &maize, (hailtwin_DaySlice){sample, usual_known});
+  assert(so_far.losses.hail == 16467);
+  for (size_t i = 0; i < usual_known; i++) {
+    hailtwin_DayReport a = latest.days.data[i], b = so_far.days.data[i];
+    assert(a.warmth == b.warmth && a.stage == b.stage && a.hail_harm == b.hail_harm);
+    assert(is_same_condition(a.twins.actual, b.twins.actual));
+    assert(is_same_condition(a.twins.without_hail, b.twins.without_hail));
+    assert(is_same_condition(a.twins.without_drought, b.twins.without_drought));
+    assert(is_same_condition(a.twins.without_either, b.twins.without_either));
+  }
+  hailtwin_drop_Assessment(&so_far);
+}
+
+static void test_three_years(void) {
+  forecast(usual_known, OUTLOOKS(YEAR(wet, 1), YEAR(rainless, 1), YEAR(dry, 1)));
+  assert(harvests_are(outcome(1)->harvests, 52925, 105101, 66573, 132000));
+  assert(harvests_are(outcome(2)->harvests, 37093, 57272, 66573, 132000));
+  assert(outcome(1)->losses.hail == 52176 && outcome(2)->losses.hail == 20179);
+  assert(is_the_sample_settlement(outcome(3)->harvests, outcome(3)->losses));
+  assert(latest.unripe_weight == 0);
+}
+
+static void test_years_that_dont_ripen(void) {
+  forecast(usual_known, OUTLOOKS(YEAR(dry, 3), YEAR(cool, 1)));
+  assert(outcome(1)->ripened_on.is_some && !outcome(2)->ripened_on.is_some);
+  assert(harvests_are(outcome(2)->harvests, 42190, 72871, 61991, 118710));
+  assert(latest.unripe_weight == 1);
+
+  hailtwin_ForecastOrNotRipe result =
+      try_forecast(usual_known, OUTLOOKS(YEAR(cool, 1), SHORT_YEAR));
+  assert(result.kind == hailtwin_ForecastOrNotRipe_failed);
+  assert(result.failed.warmth == DEGREES(12822) / 10 && result.failed.needed == DEGREES(1450));
+}
+
+static void test_no_days_known(void) {
+  forecast(0, OUTLOOKS(YEAR(wet, 1), YEAR(rainless, 1), YEAR(dry, 1)));
+  assert(outcome(1)->harvests.actual == 132000 && outcome(2)->harvests.actual == 27490);
+  assert(outcome(3)->harvests.actual == 78300);
+  for (size_t i = 1; i <= 3; i++) assert(outcome(i)->losses.hail == 0);
+}
+
+static void test_every_day_known(void) {
+  forecast(summer_days, OUTLOOKS(YEAR(wet, 1), YEAR(rainless, 1), SHORT_YEAR));
+  expect_all_end_as_the_sample_did();
+}
+
+static void expect_refusal(hailtwin_OutlookSlice outlooks, const char *reason) {
+  hailtwin_Heap heap = {0};
+  assert(hailtwin_TRY(&heap, try_forecast(usual_known, outlooks)) == hailtwin_PANICKED);
+  assert(strstr(hailtwin_stopped(), reason) != NULL);
+}
+
+static void test_the_limits(void) {
+  static hailtwin_Outlook many[1001];
+  for (size_t i = 0; i < COUNT(many); i++) many[i] = (hailtwin_Outlook)YEAR(dry, 1000);
+  forecast(usual_known, (hailtwin_OutlookSlice){many, 1000});
+  expect_all_end_as_the_sample_did();
+
+  expect_refusal((hailtwin_OutlookSlice){many, 0}, "outlooks.size");
+  expect_refusal((hailtwin_OutlookSlice){many, 1001}, "outlooks.size");
+  expect_refusal(OUTLOOKS(YEAR(dry, 1), YEAR(dry, 0)), "isn't a valid Weight");
+  expect_refusal(OUTLOOKS(YEAR(dry, 1001)), "isn't a valid Weight");
+
+  // A day is checked even if it's skipped, as day 5 is, or comes after the crop is ripe.
+  for (size_t i = 0; i < summer_days; i++) {
+    hailtwin_Weather marked[summer_days];
+    memcpy(marked, dry, sizeof dry);
+    marked[i].rain = MM(9999) / 10;
+    expect_refusal(OUTLOOKS(YEAR(dry, 1), YEAR(marked, 1)), "isn't a valid DailyRain");
+    marked[i] = dry[i];
+    marked[i].low = marked[i].high + 1;
+    expect_refusal(OUTLOOKS(YEAR(dry, 1), YEAR(marked, 1)), "isn't a valid Weather");
+  }
+}
+
+int main(void) {
+  read_years();
+  test_the_dry_outlook_alone();
+  test_three_years();
+  test_years_that_dont_ripen();
+  test_no_days_known();
+  test_every_day_known();
+  test_the_limits();
+  hailtwin_drop_Forecast(&latest);
+  puts("the forecasts come out as they should");
+}

@@ -1,0 +1,34 @@
+// The years that a season might finish like, and what they come to together.
+
+import ./loss { Kilograms, Losses }
+import ./season { Twins }
+import ./weather { Weather }
+
+export const max_outlooks = 1000
+
+// How likely an outlook is, beside the others.
+pub type Weight = Int where 1 <= it <= 1000
+
+// One year's weather, with no hail.
+pub data Outlook {
+  // From the same sowing date, to the last day that the crop could stand in the field.
+  weather: List<Weather>,
+  weight: Weight,
+}
+
+// How the season ends in one outlook. If the crop didn't ripen, its harvests are what it had
+// earned.
+pub data Outcome {
+  // The outlook's own.
+  weight: Weight,
+  harvests: Twins<Kilograms>,
+  losses: Losses,
+  // The day on which the crop ripened, if it did. The day of sowing is day 1.
+  ripened_on: Size?,
+}
+
+pub fn unripe_weight(outcomes: [Outcome]) -> Int {
+  proved require outcomes.size <= max_outlooks
+
+  outcomes.sum(outcome => if outcome.ripened_on is none { outcome.weight } else { 0 })
+}

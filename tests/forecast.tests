@@ -1,0 +1,55 @@
+// Compares a forecast with a slow one, which assesses each outlook's whole season from sowing.
+
+import /hailtwin { Assessment, Forecast, NotRipe }
+import /src/outlook { Outcome, Outlook }
+import /src/season { Day }
+import ./cases { Case, draw_case, draw_outlooks }
+
+// Returns the assessment of the known days followed by the outlook's remaining ones.
+fn whole_season(case: Case, outlook: Outlook) -> Assessment {
+  var days = copy case.days
+  for i, weather in outlook.weather {
+    if i >= case.days.size { days.push(Day { weather }) }
+  }
+
+  hailtwin.assess_so_far(case.field, case.crop, days)
+}
+
+fn slow_outcome(case: Case, outlook: Outlook) -> Outcome {
+  season = whole_season(case, outlook)
+  unripe_days = season.days.count(day => day.warmth < case.crop.ripe_at())
+  Outcome {
+    weight: outlook.weight,
+    harvests: season.harvests,
+    losses: season.losses,
+    ripened_on: if unripe_days < season.days.size { unripe_days + 1 } else { none },
+  }
+}
+
+fn forecast_of(case: Case, outlooks: [Outlook]) -> Forecast {
+  hailtwin.forecast(case.field, case.crop, case.days, outlooks)
+}
+
+test "a forecast agrees with the slow one" (seed: u64, known: u8) {
+  var case = draw_case(seed)
+  case.days.truncate(Int(known) % (case.days.size + 1))
+  outlooks = draw_outlooks(seed)
+  outcomes = outlooks.map(outlook => slow_outcome(case, outlook))
+
+  if outcomes.all(outcome => outcome.ripened_on is none) {
+    var most = 0
+    for outlook in outlooks {
+      for day in whole_season(case, outlook).days { most = max(most, day.warmth) }
+    }
+
+    expect forecast_of(case, outlooks) fails NotRipe { warmth: most, needed: case.crop.ripe_at() }
+    return
+  }
+
+  forecast = forecast_of(case, outlooks)
+  so_far = hailtwin.assess_so_far(case.field, case.crop, case.days)
+  expect forecast.soil == so_far.soil and forecast.days == so_far.days
+  expect forecast.outcomes == outcomes
+  expect forecast.unripe_weight
+    == outcomes.filter(outcome => outcome.ripened_on is none).sum(outcome => outcome.weight)
+}
