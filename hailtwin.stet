@@ -43,6 +43,10 @@ pub data Forecast {
   outcomes: List<Outcome>,
   // The total weight of the outlooks in which the crop didn't ripen.
   unripe_weight: Int,
+  // The expected settlement. Each harvest is the weighted mean of the outlooks', rounded down, and
+  // the losses are worked out from those four.
+  harvests: Twins<Kilograms>,
+  losses: Losses,
 }
 
 // The days ran out when the crop had had `warmth`, and it needs `needed` to ripen.
@@ -129,7 +133,15 @@ export fn forecast(field: Field, crop: Crop, known: [Day], outlooks: [Outlook]) 
   }
 
   if warmth < crop.ripe_at() { fail NotRipe { warmth, needed: crop.ripe_at() } }
-  Forecast { soil, days, outcomes, unripe_weight: outlook.unripe_weight(outcomes) }
+  expected = outlook.expected_harvests(outcomes)
+  Forecast {
+    soil,
+    days,
+    outcomes,
+    unripe_weight: outlook.unripe_weight(outcomes),
+    harvests: expected,
+    losses: loss.split(expected),
+  }
 }
 
 fn Field.harvests(self, twins: Twins<Condition>) -> Twins<Kilograms> {

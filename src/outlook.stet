@@ -32,3 +32,22 @@ pub fn unripe_weight(outcomes: [Outcome]) -> Int {
 
   outcomes.sum(outcome => if outcome.ripened_on is none { outcome.weight } else { 0 })
 }
+
+// Returns each twin's weighted mean harvest, rounded down.
+pub fn expected_harvests(outcomes: [Outcome]) -> Twins<Kilograms> {
+  proved require 1 <= outcomes.size <= max_outlooks
+
+  Twins {
+    actual: mean(outcomes, twins => twins.actual),
+    without_hail: mean(outcomes, twins => twins.without_hail),
+    without_drought: mean(outcomes, twins => twins.without_drought),
+    without_either: mean(outcomes, twins => twins.without_either),
+  }
+}
+
+fn mean(outcomes: [Outcome], twin: pure fn(Twins<Kilograms>) -> Kilograms) -> Kilograms {
+  proved require 1 <= outcomes.size <= max_outlooks
+
+  outcomes.sum(outcome => outcome.weight * twin(outcome.harvests))
+    / outcomes.sum(outcome => outcome.weight)
+}

@@ -1,8 +1,9 @@
 // Compares a forecast with a slow one, which assesses each outlook's whole season from sowing.
 
 import /hailtwin { Assessment, Forecast, NotRipe }
+import /src/loss { Kilograms }
 import /src/outlook { Outcome, Outlook }
-import /src/season { Day }
+import /src/season { Day, Twins }
 import ./cases { Case, draw_case, draw_outlooks }
 
 // Returns the assessment of the known days followed by the outlook's remaining ones.
@@ -24,6 +25,12 @@ fn slow_outcome(case: Case, outlook: Outlook) -> Outcome {
     losses: season.losses,
     ripened_on: if unripe_days < season.days.size { unripe_days + 1 } else { none },
   }
+}
+
+// Counts each harvest as many times as its weight.
+fn slow_mean(outcomes: [Outcome], twin: fn(Twins<Kilograms>) -> Int) -> Int {
+  harvests = outcomes.flat_map(outcome => List.filled(outcome.weight, twin(outcome.harvests)))
+  harvests.sum() / harvests.size
 }
 
 fn forecast_of(case: Case, outlooks: [Outlook]) -> Forecast {
@@ -52,4 +59,10 @@ test "a forecast agrees with the slow one" (seed: u64, known: u8) {
   expect forecast.outcomes == outcomes
   expect forecast.unripe_weight
     == outcomes.filter(outcome => outcome.ripened_on is none).sum(outcome => outcome.weight)
+
+  expect forecast.harvests.actual == slow_mean(outcomes, twins => twins.actual)
+  expect forecast.harvests.without_hail == slow_mean(outcomes, twins => twins.without_hail)
+  expect forecast.harvests.without_drought == slow_mean(outcomes, twins => twins.without_drought)
+  expect forecast.harvests.without_either == slow_mean(outcomes, twins => twins.without_either)
+  expect forecast.losses == loss.split(forecast.harvests)
 }

@@ -89,7 +89,7 @@ static void expect_all_end_as_the_sample_did(void) {
     assert(is_the_sample_settlement(outcome(i)->harvests, outcome(i)->losses));
     assert(outcome(i)->ripened_on.is_some && outcome(i)->ripened_on.value == 141);
   }
-  assert(latest.unripe_weight == 0);
+  assert(latest.unripe_weight == 0 && is_the_sample_settlement(latest.harvests, latest.losses));
 }
 
 static bool is_same_condition(hailtwin_Condition a, hailtwin_Condition b) {
@@ -125,6 +125,16 @@ static void test_three_years(void) {
   assert(outcome(1)->losses.hail == 52176 && outcome(2)->losses.hail == 20179);
   assert(is_the_sample_settlement(outcome(3)->harvests, outcome(3)->losses));
   assert(latest.unripe_weight == 0);
+  assert(harvests_are(latest.harvests, 44720, 80224, 66573, 132000));
+  assert(losses_are(latest.losses, 87280, 35504, 21853, 29923));
+}
+
+static void test_unequal_weights(void) {
+  forecast(usual_known, OUTLOOKS(YEAR(wet, 1), YEAR(rainless, 1), YEAR(dry, 8)));
+  assert(losses_are(latest.losses, 87685, 34562, 22258, 30865));
+
+  forecast(usual_known, OUTLOOKS(YEAR(wet, 2), YEAR(rainless, 1), YEAR(dry, 8)));
+  assert(latest.losses.hail == 36163);
 }
 
 static void test_years_that_dont_ripen(void) {
@@ -132,6 +142,8 @@ static void test_years_that_dont_ripen(void) {
   assert(outcome(1)->ripened_on.is_some && !outcome(2)->ripened_on.is_some);
   assert(harvests_are(outcome(2)->harvests, 42190, 72871, 61991, 118710));
   assert(latest.unripe_weight == 1);
+  assert(harvests_are(latest.harvests, 43654, 76942, 65427, 128677));
+  assert(losses_are(latest.losses, 85023, 33288, 21773, 29962));
 
   hailtwin_ForecastOrNotRipe result =
       try_forecast(usual_known, OUTLOOKS(YEAR(cool, 1), SHORT_YEAR));
@@ -144,6 +156,7 @@ static void test_no_days_known(void) {
   assert(outcome(1)->harvests.actual == 132000 && outcome(2)->harvests.actual == 27490);
   assert(outcome(3)->harvests.actual == 78300);
   for (size_t i = 1; i <= 3; i++) assert(outcome(i)->losses.hail == 0);
+  assert(losses_are(latest.losses, 52737, 0, 52737, 0));
 }
 
 static void test_every_day_known(void) {
@@ -184,6 +197,7 @@ int main(void) {
   read_years();
   test_the_dry_outlook_alone();
   test_three_years();
+  test_unequal_weights();
   test_years_that_dont_ripen();
   test_no_days_known();
   test_every_day_known();
