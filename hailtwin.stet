@@ -47,6 +47,11 @@ pub data Forecast {
   // the losses are worked out from those four.
   harvests: Twins<Kilograms>,
   losses: Losses,
+  // Indexes into `outcomes`, from 0. Going up by hail loss, with ties in the order given, these are
+  // the first at which the weights so far reach 10, 50 and 90 percent of the total.
+  low: Size,
+  middle: Size,
+  high: Size,
 }
 
 // The days ran out when the crop had had `warmth`, and it needs `needed` to ripen.
@@ -141,6 +146,9 @@ export fn forecast(field: Field, crop: Crop, known: [Day], outlooks: [Outlook]) 
     unripe_weight: outlook.unripe_weight(outcomes),
     harvests: expected,
     losses: loss.split(expected),
+    low: outlook.percentile(outcomes, 10),
+    middle: outlook.percentile(outcomes, 50),
+    high: outlook.percentile(outcomes, 90),
   }
 }
 

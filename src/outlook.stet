@@ -27,6 +27,12 @@ pub data Outcome {
   ripened_on: Size?,
 }
 
+fn total_weight(outcomes: [Outcome]) -> Int {
+  proved require outcomes.size <= max_outlooks
+
+  outcomes.sum(outcome => outcome.weight)
+}
+
 pub fn unripe_weight(outcomes: [Outcome]) -> Int {
   proved require outcomes.size <= max_outlooks
 
@@ -48,6 +54,21 @@ pub fn expected_harvests(outcomes: [Outcome]) -> Twins<Kilograms> {
 fn mean(outcomes: [Outcome], twin: pure fn(Twins<Kilograms>) -> Kilograms) -> Kilograms {
   proved require 1 <= outcomes.size <= max_outlooks
 
-  outcomes.sum(outcome => outcome.weight * twin(outcome.harvests))
-    / outcomes.sum(outcome => outcome.weight)
+  outcomes.sum(outcome => outcome.weight * twin(outcome.harvests)) / total_weight(outcomes)
+}
+
+// Goes up the outcomes by hail loss, with ties in the order given, and returns the index of the
+// first at which the weights so far reach this many percent of the total.
+pub fn percentile(outcomes: [Outcome], percent: Int) -> Size {
+  proved require 1 <= outcomes.size <= max_outlooks and 1 <= percent <= 100
+
+  order = List.filled_by(outcomes.size, i => i).sorted_by(i => (outcomes[i].losses.hail, i))
+  total = total_weight(outcomes)
+  var so_far = 0
+  for i in order {
+    so_far += outcomes[i].weight
+    if 100 * so_far >= percent * total { return i }
+  }
+
+  panic("the weights add up to their total")
 }

@@ -23,3 +23,21 @@ test "the most outlooks can have the greatest weight and the largest harvest" {
   outcomes[0] = outcome(1, 999_999_999_999, 0)
   expect expected_harvests(outcomes).actual == 999_999_999_999
 }
+
+// Each pair is a weight and a hail loss.
+fn percentile_of(years: [(Int, Int)], percent: Int) -> Size {
+  percentile(years.map(((weight, hail)) => outcome(weight, 100, hail)), percent)
+}
+
+test percentile_of {
+  [(1, 5)], 10                  => 0
+  [(1, 5)], 90                  => 0
+  [(9, 7), (1, 5)], 10          => 1
+  [(10, 7), (1, 5)], 10         => 0
+  [(9, 5), (1, 7)], 90          => 0
+  [(8, 5), (1, 7)], 90          => 1
+  [(1, 5), (1, 5)], 50          => 0
+  [(1, 0), (1, 3), (1, -9)], 10 => 2
+  [(1, 5), (1, 2), (1, 5)], 50  => 0
+  [(1, 5), (1, 2), (1, 5)], 90  => 2
+}

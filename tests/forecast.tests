@@ -33,6 +33,24 @@ fn slow_mean(outcomes: [Outcome], twin: fn(Twins<Kilograms>) -> Int) -> Int {
   harvests.sum() / harvests.size
 }
 
+// Lines up a ticket for each unit of weight, taking the least hail loss that's left each time.
+fn slow_percentile(outcomes: [Outcome], percent: Int) -> Int {
+  var tickets = List<Int>()
+  for _ in outcomes {
+    var least: Int? = none
+    for i, outcome in outcomes {
+      if tickets.has(i) { continue }
+      if least is some(j) and outcomes[j].losses.hail <= outcome.losses.hail { continue }
+      least = i
+    }
+
+    next = least else panic("one is left")
+    tickets.grow_by(outcomes[next].weight, next)
+  }
+
+  tickets[(tickets.size * percent).ceil_div(100) - 1]
+}
+
 fn forecast_of(case: Case, outlooks: [Outlook]) -> Forecast {
   hailtwin.forecast(case.field, case.crop, case.days, outlooks)
 }
@@ -65,4 +83,8 @@ test "a forecast agrees with the slow one" (seed: u64, known: u8) {
   expect forecast.harvests.without_drought == slow_mean(outcomes, twins => twins.without_drought)
   expect forecast.harvests.without_either == slow_mean(outcomes, twins => twins.without_either)
   expect forecast.losses == loss.split(forecast.harvests)
+
+  expect forecast.low == slow_percentile(outcomes, 10)
+  expect forecast.middle == slow_percentile(outcomes, 50)
+  expect forecast.high == slow_percentile(outcomes, 90)
 }

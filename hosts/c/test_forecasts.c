@@ -67,6 +67,10 @@ static void forecast(size_t known, hailtwin_OutlookSlice outlooks) {
 // Outlooks are counted from 1 here, as the owner counts them.
 static const hailtwin_Outcome *outcome(size_t number) { return &latest.outcomes.data[number - 1]; }
 
+static bool range_is(int64_t low, int64_t middle, int64_t high) {
+  return latest.low + 1 == low && latest.middle + 1 == middle && latest.high + 1 == high;
+}
+
 static bool harvests_are(hailtwin_TwinsKilograms harvests, int64_t actual, int64_t without_hail,
                          int64_t without_drought, int64_t without_either) {
   return harvests.actual == actual && harvests.without_hail == without_hail &&
@@ -103,6 +107,7 @@ static bool is_same_condition(hailtwin_Condition a, hailtwin_Condition b) {
 static void test_the_dry_outlook_alone(void) {
   forecast(usual_known, OUTLOOKS(YEAR(dry, 1)));
   expect_all_end_as_the_sample_did();
+  assert(range_is(1, 1, 1));
 
   hailtwin_Assessment so_far =
       hailtwin_assess_so_far(&twelve_hectares, &maize, (hailtwin_DaySlice){sample, usual_known});
@@ -126,15 +131,15 @@ static void test_three_years(void) {
   assert(is_the_sample_settlement(outcome(3)->harvests, outcome(3)->losses));
   assert(latest.unripe_weight == 0);
   assert(harvests_are(latest.harvests, 44720, 80224, 66573, 132000));
-  assert(losses_are(latest.losses, 87280, 35504, 21853, 29923));
+  assert(losses_are(latest.losses, 87280, 35504, 21853, 29923) && range_is(2, 3, 1));
 }
 
 static void test_unequal_weights(void) {
   forecast(usual_known, OUTLOOKS(YEAR(wet, 1), YEAR(rainless, 1), YEAR(dry, 8)));
-  assert(losses_are(latest.losses, 87685, 34562, 22258, 30865));
+  assert(losses_are(latest.losses, 87685, 34562, 22258, 30865) && range_is(2, 3, 3));
 
   forecast(usual_known, OUTLOOKS(YEAR(wet, 2), YEAR(rainless, 1), YEAR(dry, 8)));
-  assert(latest.losses.hail == 36163);
+  assert(latest.losses.hail == 36163 && range_is(3, 3, 1));
 }
 
 static void test_years_that_dont_ripen(void) {
@@ -156,7 +161,7 @@ static void test_no_days_known(void) {
   assert(outcome(1)->harvests.actual == 132000 && outcome(2)->harvests.actual == 27490);
   assert(outcome(3)->harvests.actual == 78300);
   for (size_t i = 1; i <= 3; i++) assert(outcome(i)->losses.hail == 0);
-  assert(losses_are(latest.losses, 52737, 0, 52737, 0));
+  assert(losses_are(latest.losses, 52737, 0, 52737, 0) && range_is(1, 2, 3));
 }
 
 static void test_every_day_known(void) {
@@ -175,6 +180,7 @@ static void test_the_limits(void) {
   for (size_t i = 0; i < COUNT(many); i++) many[i] = (hailtwin_Outlook)YEAR(dry, 1000);
   forecast(usual_known, (hailtwin_OutlookSlice){many, 1000});
   expect_all_end_as_the_sample_did();
+  assert(range_is(100, 500, 900));
 
   expect_refusal((hailtwin_OutlookSlice){many, 0}, "outlooks.size");
   expect_refusal((hailtwin_OutlookSlice){many, 1001}, "outlooks.size");
