@@ -59,3 +59,58 @@ while [ $line -lt "$(wc -l < $season)" ]; do
   done
   line=$((line + 1))
 done
+
+# The forecasts are run in the work folder, so that the reports have only the files' own names.
+expected=$PWD/hosts/c/forecast.expected
+cp $season "$work/dry"
+cd "$work"
+head -n 88 dry > known
+awk '!/^#/ { print $1, $2, 20, $4 }' dry > wet
+awk '!/^#/ { print $1, $2, 0, $4 }' dry > rainless
+awk '!/^#/ { print $1 - 4, $2 - 4, $3, $4 }' dry > cool
+: > empty
+
+./adjust wet rainless dry < known > report
+diff "$expected" report
+
+# Another year's hail is ignored, even if it's out of range.
+cp wet calm
+for storm in '80 20 10' '101 0 0'; do
+  sed "100s/\$/ $storm/" calm > wet
+  ./adjust wet rainless dry < known > report
+  diff "$expected" report
+done
+
+./adjust dry cool empty < known > report
+grep -qx "2 of 3 years didn't ripen" report
+./adjust wet rainless dry < empty > report
+grep -qx "Loss  *52737 kg" report
+./adjust $(yes dry | head -n 1000) < known > report
+grep -qx "0 of 1000 years didn't ripen" report
+
+# Expects a forecast from these files to be refused with a message and no report.
+refuses_forecast() {
+  message=$1
+  shift
+  status=0
+  ./adjust "$@" < known > report 2> message || status=$?
+  if [ $status -ne 1 ] || [ -s report ] || ! grep -qF "$message" message; then
+    echo "expected '$message', but it exited with $status and said: $(cat message)"
+    exit 1
+  fi
+}
+
+refuses_forecast 'missing: No such file' wet missing dry
+refuses_forecast ".: line 0: can't read any further" wet .
+refuses_forecast "isn't ripe in any of these years: it has at most 1282 of 1450" cool empty
+refuses_forecast 'outlooks.size' $(yes dry | head -n 1001)
+
+sed '5s/ 20 / 999.9 /' calm > marked
+refuses_forecast "isn't a valid DailyRain" dry marked
+sed '9s/^./@/' dry | tr @ '\000' > zeroed
+refuses_forecast 'zeroed: line 9: has a zero byte' wet zeroed
+sed '7s/.*/abc/' rainless > unreadable
+refuses_forecast 'unreadable: line 7: expected 4 or 7 numbers' wet unreadable dry
+
+echo abc >> known
+refuses_forecast 'line 89: expected 4 or 7 numbers' dry

@@ -2,8 +2,12 @@
 // prints its condition and its losses. Each line is one day, and lines that begin with # are notes:
 //
 //     LOW_C HIGH_C RAIN_MM EVAPORATION_MM [LEAVES_% PLANTS_% GRAIN_%]
+//
+// Given the names of other years' seasons, it forecasts instead. Those are outlooks of equal
+// weight, and its input is the days known so far.
 #define _POSIX_C_SOURCE 200809L
 
+#include <errno.h>
 #include <inttypes.h>
 #include <math.h>
 #include <stdio.h>
@@ -43,13 +47,14 @@ static bool parse_day(const char *line, hailtwin_Day *day) {
 }
 
 // Adds to `*days`, which the caller frees. Says why and returns false if it can't read them all.
-static bool read_days(hailtwin_Day **days, size_t *count) {
+// Standard input's `name` is NULL.
+static bool read_days(FILE *file, const char *name, hailtwin_Day **days, size_t *count) {
   char *line = NULL;
   size_t line_capacity = 0, line_number = 0, capacity = 0;
   ssize_t length;
   const char *problem = NULL;
 
-  while (problem == NULL && (length = getline(&line, &line_capacity, stdin)) >= 0) {
+  while (problem == NULL && (length = getline(&line, &line_capacity, file)) >= 0) {
     line_number++;
     if (strlen(line) != (size_t)length) {  // What follows it, such as a storm, would go unread.
       problem = "has a zero byte";
@@ -69,9 +74,36 @@ static bool read_days(hailtwin_Day **days, size_t *count) {
   }
 
   free(line);
-  if (problem == NULL && !feof(stdin)) problem = "can't read any further";
+  if (problem == NULL && !feof(file)) problem = "can't read any further";
+  if (problem != NULL && name != NULL) fprintf(stderr, "%s: ", name);
   if (problem != NULL) fprintf(stderr, "line %zu: %s\n", line_number, problem);
   return problem == NULL;
+}
+
+// Reads a season's weather, which the caller frees, and leaves out its hail. Says why and returns
+// false if it can't.
+static bool read_outlook(const char *name, hailtwin_Outlook *outlook) {
+  FILE *file = fopen(name, "r");
+  if (file == NULL) {
+    fprintf(stderr, "%s: %s\n", name, strerror(errno));
+    return false;
+  }
+
+  hailtwin_Day *days = NULL;
+  size_t count = 0;
+  bool succeeded = read_days(file, name, &days, &count);
+  fclose(file);
+
+  hailtwin_Weather *weather = malloc(count * sizeof *weather);
+  if (weather == NULL && count > 0) {
+    fprintf(stderr, "%s: out of memory\n", name);
+    succeeded = false;
+  }
+  for (size_t i = 0; succeeded && i < count; i++) weather[i] = days[i].weather;
+  free(days);
+
+  *outlook = (hailtwin_Outlook){.weather = {weather, count, 0}, .weight = 1};
+  return succeeded;
 }
 
 static double as_percent(int64_t share) { return (double)share / hailtwin_percent; }
@@ -104,16 +136,38 @@ static void print_weight(const char *label, int64_t kilograms) {
   printf("%-28s %7" PRId64 " kg\n", label, kilograms);
 }
 
-static void print_settlement(const hailtwin_Assessment *assessment) {
+static void print_settlement(hailtwin_TwinsKilograms harvests, hailtwin_Losses losses) {
+  print_weight("Harvest", harvests.actual);
+  print_weight("  without the hail", harvests.without_hail);
+  print_weight("  without the dry weather", harvests.without_drought);
+  print_weight("  without either", harvests.without_either);
+  print_weight("Loss", losses.total);
+  print_weight("  to hail", losses.hail);
+  print_weight("  to dry weather", losses.drought);
+  print_weight("  shared", losses.shared);
+}
+
+static void print_hail_loss(const char *label, hailtwin_OutcomeList years, char **names, size_t i) {
+  printf("%-28s %7" PRId64 " kg  %s\n", label, years.data[i].losses.hail, names[i]);
+}
+
+static void print_forecast(const hailtwin_Forecast *forecast, char **names) {
+  puts("\nFORECAST: the expected settlement, if there's no more hail");
+  print_settlement(forecast->harvests, forecast->losses);
+
   putchar('\n');
-  print_weight("Harvest", assessment->harvests.actual);
-  print_weight("  without the hail", assessment->harvests.without_hail);
-  print_weight("  without the dry weather", assessment->harvests.without_drought);
-  print_weight("  without either", assessment->harvests.without_either);
-  print_weight("Loss", assessment->losses.total);
-  print_weight("  to hail", assessment->losses.hail);
-  print_weight("  to dry weather", assessment->losses.drought);
-  print_weight("  shared", assessment->losses.shared);
+  print_hail_loss("Low hail loss", forecast->outcomes, names, forecast->low);
+  print_hail_loss("Middle hail loss", forecast->outcomes, names, forecast->middle);
+  print_hail_loss("High hail loss", forecast->outcomes, names, forecast->high);
+
+  // Each year's weight is 1.
+  printf("%" PRId64 " of %zu years didn't ripen\n", forecast->unripe_weight,
+         forecast->outcomes.size);
+}
+
+static void report_unripe(const char *problem, hailtwin_NotRipe crop) {
+  fprintf(stderr, "%s %" PRId64 " of %" PRId64 " degree-days\n", problem,
+          crop.warmth / hailtwin_degree, crop.needed / hailtwin_degree);
 }
 
 static bool adjust(hailtwin_DaySlice days) {
@@ -129,20 +183,61 @@ static bool adjust(hailtwin_DaySlice days) {
   bool is_ripe = result.kind == hailtwin_AssessmentOrNotRipe_ok;
   if (is_ripe) {
     print_days(result.ok.days, days.data);
-    print_settlement(&result.ok);
+    putchar('\n');
+    print_settlement(result.ok.harvests, result.ok.losses);
   } else {
-    fprintf(stderr, "the crop isn't ripe: it has had %" PRId64 " of %" PRId64 " degree-days\n",
-            result.failed.warmth / hailtwin_degree, result.failed.needed / hailtwin_degree);
+    report_unripe("the crop isn't ripe: it has had", result.failed);
   }
 
   hailtwin_free_heap(&heap);  // This frees the result.
   return is_ripe;
 }
 
-int main(void) {
+static bool forecast(hailtwin_DaySlice known, hailtwin_OutlookSlice outlooks, char **names) {
+  hailtwin_Heap heap = {0};
+  hailtwin_ForecastOrNotRipe result;
+  if (hailtwin_TRY(&heap, result = hailtwin_forecast(&twelve_hectares, &maize, known, outlooks)) !=
+      hailtwin_RETURNED) {
+    fprintf(stderr, "can't forecast this season: %s\n", hailtwin_stopped());
+    return false;
+  }
+
+  bool ripens = result.kind == hailtwin_ForecastOrNotRipe_ok;
+  if (ripens) {
+    print_days(result.ok.days, known.data);
+    print_forecast(&result.ok, names);
+  } else {
+    report_unripe("the crop isn't ripe in any of these years: it has at most", result.failed);
+  }
+
+  hailtwin_free_heap(&heap);
+  return ripens;
+}
+
+static bool forecast_from_files(hailtwin_DaySlice known, char **names, size_t count) {
+  hailtwin_Outlook *outlooks = calloc(count, sizeof *outlooks);
+  if (outlooks == NULL) {
+    fputs("out of memory\n", stderr);
+    return false;
+  }
+
+  bool succeeded = true;
+  for (size_t i = 0; succeeded && i < count; i++) succeeded = read_outlook(names[i], &outlooks[i]);
+  succeeded = succeeded && forecast(known, (hailtwin_OutlookSlice){outlooks, count}, names);
+
+  for (size_t i = 0; i < count; i++) free(outlooks[i].weather.data);
+  free(outlooks);
+  return succeeded;
+}
+
+int main(int argc, char **argv) {
   hailtwin_Day *days = NULL;
   size_t count = 0;
-  bool succeeded = read_days(&days, &count) && adjust((hailtwin_DaySlice){days, count});
+  bool succeeded = read_days(stdin, NULL, &days, &count);
+  if (succeeded) {
+    hailtwin_DaySlice given = {days, count};
+    succeeded = argc > 1 ? forecast_from_files(given, argv + 1, (size_t)argc - 1) : adjust(given);
+  }
   free(days);
   if (fflush(stdout) != 0 || ferror(stdout)) {
     perror("can't write the report");
