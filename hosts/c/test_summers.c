@@ -115,6 +115,14 @@ static void test_storms_at_two_stages(void) {
   assert(on(90)->hail_harm == hailtwin_whole);
 }
 
+static void test_an_earlier_storm_can_lower_the_loss(void) {
+  SETTLE(maize, wet, {76, .leaves = 100});
+  assert(weighs(settled.losses.hail, 129500));
+
+  SETTLE(maize, wet, {70, .leaves = 100}, {76, .leaves = 100});
+  assert(weighs(settled.losses.hail, 110509));
+}
+
 static void test_leaves_that_grow_back_between_storms(void) {
   SETTLE(maize, wet, {60, .leaves = 60}, {76, .leaves = 50});
   assert(rounds_to(hailtwin_whole - on(75)->twins.actual.leaves, 39.5025, 4));
@@ -147,6 +155,7 @@ int main(void) {
   test_two_storms_at_silking();
   test_a_storm_on_bare_plants();
   test_storms_at_two_stages();
+  test_an_earlier_storm_can_lower_the_loss();
   test_leaves_that_grow_back_between_storms();
   test_seedlings_killed_on_two_days();
   test_a_thinned_stand_in_the_dry_summer();
