@@ -209,17 +209,28 @@ static hailtwin_Losses losses_of(const Claim *claim) {
 }
 
 static Claim shared_claim;
+static hailtwin_Weather shared_weather[season_days];
+static const hailtwin_Outlook shared_year = {
+    .weather = {shared_weather, season_days, 0}, .weight = 1};
 
 static void *assess_repeatedly(void *expected) {
   for (int i = 0; i < 200; i++) {
     hailtwin_Losses losses = losses_of(&shared_claim);
     assert(memcmp(&losses, expected, sizeof losses) == 0);
+
+    hailtwin_DaySlice known = {shared_claim.days, storm_day + 1};
+    hailtwin_ForecastOrNotRipe result = hailtwin_forecast(
+        &shared_claim.field, &shared_claim.crop, known, (hailtwin_OutlookSlice){&shared_year, 1});
+    assert(result.kind == hailtwin_ForecastOrNotRipe_ok);
+    assert(memcmp(&result.ok.losses, expected, sizeof losses) == 0);
+    hailtwin_drop_Forecast(&result.ok);
   }
   return NULL;
 }
 
 static void test_threads_share_tables(void) {
   fill_claim(&shared_claim, 1);
+  for (size_t i = 0; i < season_days; i++) shared_weather[i] = shared_claim.days[i].weather;
   hailtwin_Losses expected = losses_of(&shared_claim);
   assert(expected.hail > 0 && expected.drought > 0 && expected.shared > 0);
 
@@ -269,6 +280,26 @@ static void test_the_largest_claim(void) {
   assert(losses.hail > 0 && losses.drought > 0);
   assert(losses.hail + losses.drought + losses.shared == losses.total);
   hailtwin_drop_Assessment(&result.ok);
+
+  // The most outlooks, at the greatest weight, each finish the century's last ten days. The known
+  // days are only grown once, and only their reports are kept.
+  static hailtwin_Weather weather[day_count];
+  static hailtwin_Outlook outlooks[hailtwin_max_outlooks];
+  for (size_t i = 0; i < day_count; i++) weather[i] = days[i].weather;
+  for (size_t i = 0; i < COUNT(outlooks); i++) {
+    outlooks[i] = (hailtwin_Outlook){.weather = {weather, day_count, 0}, .weight = 1000};
+  }
+
+  hailtwin_DaySlice known = {days, day_count - 10};
+  hailtwin_OutlookSlice years = {outlooks, COUNT(outlooks)};
+  hailtwin_Heap heap = {.limit = 200 << 20};
+  hailtwin_ForecastOrNotRipe finished;
+  assert(hailtwin_TRY(&heap, finished = hailtwin_forecast(&field, &crop, known, years)) ==
+         hailtwin_RETURNED);
+  assert(finished.kind == hailtwin_ForecastOrNotRipe_ok);
+  assert(finished.ok.harvests.without_either == 1000000000000);
+  assert(memcmp(&finished.ok.losses, &finished.ok.outcomes.data[0].losses, sizeof losses) == 0);
+  hailtwin_free_heap(&heap);
 }
 
 int main(void) {
