@@ -4,7 +4,7 @@ must not panic
 
 import ./src/crop { Crop }
 import ./src/loss { Kilograms, Losses }
-import ./src/outlook { Outcome, Outlook, max_outlooks }
+import ./src/outlook { Outcome, Outlook, Weight, max_outlooks }
 import ./src/plot { Condition }
 import ./src/season { Day, DayReport, Ending, Twins }
 import ./src/soil { Soil }
@@ -122,19 +122,71 @@ export fn forecast(field: Field, crop: Crop, known: [Day], outlooks: [Outlook]) 
     fails NotRipe {
   require 1 <= outlooks.size <= max_outlooks
 
+  spec so_far = assess_so_far(field, crop, known)
+
+  claim succeeds
+    == any year in outlooks { field.outcome_in(year, crop, so_far).ripened_on is not none }
+  claim if succeeds { result.soil == so_far.soil and result.days == so_far.days }
+  claim if succeeds {
+    result.outcomes.size == outlooks.size
+      and every i, year in outlooks { result.outcomes[i] == field.outcome_in(year, crop, so_far) }
+  }
+
+  claim if succeeds {
+    result.unripe_weight == result.outcomes
+      .filter(outcome => outcome.ripened_on is none)
+      .sum(outcome => outcome.weight)
+  }
+
+  claim if succeeds { outlook.are_means(result.harvests, result.outcomes) }
+  claim if succeeds { result.losses == loss.split(result.harvests) }
+  claim if succeeds {
+    outlook.is_percentile(result.low, result.outcomes, 10)
+      and outlook.is_percentile(result.middle, result.outcomes, 50)
+      and outlook.is_percentile(result.high, result.outcomes, 90)
+  }
+
+  // Taking means and rounding them never makes a settlement that no season could have had.
+  claim if succeeds { outlook.lie_between(result.harvests, result.outcomes) }
+  claim if succeeds {
+    result.losses.hail + result.losses.drought + result.losses.shared == result.losses.total
+  }
+
+  claim if succeeds {
+    0 <= result.losses.drought <= result.losses.total and result.losses.hail <= result.losses.total
+  }
+
+  claim if succeeds and season.is_hail_free(known) {
+    result.losses.hail == 0 and result.losses.shared == 0
+  }
+
+  claim if succeeds and result.outcomes.all(outcome => outcome.losses.drought == 0) {
+    result.losses.drought == 0
+  }
+
   Assessment { soil, days, .. } = assess_so_far(field, crop, known)
   var outcomes = List<Outcome>(), warmth: Warmth = 0
-  for year in outlooks {
-    Ending { last, ripened_on } = season.finish(soil, crop, days, year.weather)
-    harvests = field.harvests(last.twins)
-    outcomes.push(Outcome {
-      weight: year.weight,
-      harvests,
-      losses: loss.split(harvests),
-      ripened_on,
-    })
+  for at, year in outlooks {
+    invariant outcomes.size == at
+    invariant every i in 0..at { outcomes[i] == field.outcome_in(outlooks[i], crop, so_far) }
+    invariant every outcome in outcomes { outlook.is_in_order(outcome.harvests) }
+    invariant if season.is_hail_free(known) {
+      every outcome in outcomes { outlook.shows_no_hail(outcome.harvests) }
+    }
 
-    warmth = max(warmth, last.warmth)
+    invariant (warmth >= crop.ripe_at())
+      == any outcome in outcomes { outcome.ripened_on is not none }
+
+    ending = season.finish(soil, crop, days, year.weather)
+    proof no_twin_does_better(
+      field, ending.last.twins.without_either, ending.last.twins.without_hail,
+    )
+    proof no_twin_does_better(
+      field, ending.last.twins.without_either, ending.last.twins.without_drought,
+    )
+    proof no_twin_does_better(field, ending.last.twins.without_drought, ending.last.twins.actual)
+    outcomes.push(field.outcome(ending, year.weight))
+    warmth = max(warmth, ending.last.warmth)
   }
 
   if warmth < crop.ripe_at() { fail NotRipe { warmth, needed: crop.ripe_at() } }
@@ -150,6 +202,20 @@ export fn forecast(field: Field, crop: Crop, known: [Day], outlooks: [Outlook]) 
     middle: outlook.percentile(outcomes, 50),
     high: outlook.percentile(outcomes, 90),
   }
+}
+
+fn Field.outcome(self, ending: Ending, weight: Weight) -> Outcome {
+  harvests = @harvests(ending.last.twins)
+  Outcome { weight, harvests, losses: loss.split(harvests), ripened_on: ending.ripened_on }
+}
+
+spec fn Field.outcome_in(self, year: Outlook, crop: Crop, so_far: Assessment) -> Outcome {
+  require every report in so_far.days { report.is_sound(so_far.soil, crop) }
+  require every report in so_far.days {
+    report.warmth <= season.eve_of(so_far.days.size, so_far.days, so_far.soil).warmth
+  }
+
+  @outcome(season.finish(so_far.soil, crop, so_far.days, year.weather), year.weight)
 }
 
 fn Field.harvests(self, twins: Twins<Condition>) -> Twins<Kilograms> {

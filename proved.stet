@@ -1,12 +1,15 @@
-// What's proved by comparing two assessments of one field, or several storms with one.
+// What's proved by comparing two assessments of one field, a forecast with an assessment, or
+// several storms with one.
 
-import ./hailtwin { Field, assess_so_far }
+import ./hailtwin { Field, assess_so_far, forecast }
 import ./src/crop { Crop }
 import ./src/hail { Chart, Charts, Damage }
+import ./src/outlook { Outlook, max_outlooks }
 import ./src/plot { Condition }
-import ./src/season { Day, DayReport, eve_of, grow, is_hail_free, is_never_short }
+import ./src/season { Day, DayReport, carried_on, eve_of, grow, is_hail_free, is_never_short }
 import ./src/soil { Soil }
 import ./src/units { Share, portion, whole }
+import ./src/weather { Weather }
 
 // The undamaged twins are what a season with the same weather and no hail would have grown, so the
 // hail loss is the gap between the two seasons' harvests.
@@ -105,6 +108,66 @@ proof fn water_never_reaches_the_watered_twin(
   if n > 0 {
     water_never_reaches_the_watered_twin(soil, other_soil, crop, days, others, n - 1)
   }
+}
+
+// An outlook ends just as an assessment of the known days followed by its remaining ones does,
+// whatever other outlooks are given. If that crop ripens, the forecast doesn't fail.
+pub fn an_outlook_is_a_whole_season(
+  field: Field,
+  crop: Crop,
+  known: [Day],
+  outlooks: [Outlook],
+  i: Size,
+  days: [Day],
+) -> ProofOnly<Bool> {
+  proved require i < outlooks.size <= max_outlooks and is_joined(days, known, outlooks[i].weather)
+  claim result
+
+  season = assess_so_far(field, crop, days)
+  proof finishing_is_growing(season.soil, crop, known, outlooks[i].weather, days, days.size)
+  ahead = forecast(field, crop, known, outlooks) catch _ {
+    return proof_only(every report in season.days { report.warmth < crop.ripe_at() })
+  }
+
+  outcome = ahead.outcomes[i]
+  proof if outcome.ripened_on is some(day) {
+    finishing_is_growing(season.soil, crop, known, outlooks[i].weather, days, day - 1)
+    finishing_is_growing(season.soil, crop, known, outlooks[i].weather, days, day)
+  }
+
+  proof_only(
+    outcome.harvests == season.harvests
+      and outcome.losses == season.losses
+      and outcome.weight == outlooks[i].weight
+      and match outcome.ripened_on {
+        some(day) => 1 <= day <= days.size
+          and eve_of(day - 1, season.days, season.soil).warmth < crop.ripe_at()
+          and season.days[day - 1].warmth == crop.ripe_at()
+        none => every report in season.days { report.warmth < crop.ripe_at() }
+      }
+  )
+}
+
+// Says that `days` is the known days, and then the rest of the year's weather with no hail.
+spec fn is_joined(days: [Day], known: [Day], year: [Weather]) -> Bool {
+  days.size == max(known.size, year.size) and every i, day in days {
+    if i < known.size { day == known[i] } else { day.weather == year[i] and day.hail.is_none() }
+  }
+}
+
+proof fn finishing_is_growing(
+  soil: Soil,
+  crop: Crop,
+  known: [Day],
+  year: [Weather],
+  days: [Day],
+  n: Size,
+) {
+  require is_joined(days, known, year) and n <= days.size
+  claim carried_on(n, soil, crop, grow(soil, crop, known), year)
+    == eve_of(n, grow(soil, crop, days), soil)
+
+  if n > 0 { finishing_is_growing(soil, crop, known, year, days, n - 1) }
 }
 
 // Within one stage, with no regrowth between them, the storms from day `first` to day `last` do the

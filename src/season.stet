@@ -39,6 +39,7 @@ pub data Ending { last: DayReport, ripened_on: Size? }
 pub fn grow(soil: Soil, crop: Crop, days: [Day]) -> List<DayReport> {
   claim result.size == days.size
   claim every report in result { report.is_sound(soil, crop) }
+  claim every report in result { report.warmth <= eve_of(result.size, result, soil).warmth }
   claim every i, report in result { report.follows(eve_of(i, result, soil), days[i], soil, crop) }
   claim every i, report in result {
     report.is_grown_from(eve_of(i, result, soil), days[i], soil, crop)
@@ -70,12 +71,31 @@ pub fn grow(soil: Soil, crop: Crop, days: [Day]) -> List<DayReport> {
 // Carries on from the `known` days in a year's weather, with no more hail. That weather starts at
 // sowing, so as many of its days are skipped as are known.
 pub fn finish(soil: Soil, crop: Crop, known: [DayReport], year: [Weather]) -> Ending {
-  proved require eve_of(known.size, known, soil).is_sound(soil, crop)
+  spec eve = eve_of(known.size, known, soil)
+  spec length = max(known.size, year.size)
+
+  proved require every report in known { report.is_sound(soil, crop) }
+  proved require every report in known { report.warmth <= eve.warmth }
+
+  claim result.last == carried_on(length, soil, crop, known, year)
+  claim result.last.is_sound(soil, crop)
+  claim if hail_changed_nothing(eve.twins) { hail_changed_nothing(result.last.twins) }
+  claim (result.ripened_on is none) == (result.last.warmth < crop.ripe_at())
+  claim if result.ripened_on is some(day) {
+    day <= length and ripens_on(day, soil, crop, known, year)
+  }
 
   var last = known.last() else DayReport.at_sowing(soil)
   var ripened_on: Size? =
     known.find_where(report => report.warmth == crop.ripe_at()).map(i => i + 1)
   for today in known.size..year.size {
+    invariant last == carried_on(today, soil, crop, known, year)
+    invariant if hail_changed_nothing(eve.twins) { hail_changed_nothing(last.twins) }
+    invariant (ripened_on is none) == (last.warmth < crop.ripe_at())
+    invariant if ripened_on is some(day) {
+      day <= today and ripens_on(day, soil, crop, known, year)
+    }
+
     last = last.next(soil, crop, Day { weather: year[today] })
     if ripened_on is none and last.warmth == crop.ripe_at() { ripened_on = today + 1 }
   }
@@ -128,6 +148,39 @@ fn DayReport.next(self, soil: Soil, crop: Crop, day: Day) -> DayReport {
 // Returns how things stood before day `i`.
 pub spec fn eve_of(i: Int, reports: [DayReport], soil: Soil) -> DayReport {
   if i == 0 { DayReport.at_sowing(soil) } else { reports[i - 1] }
+}
+
+// Returns how things stand after `n` days, which are the known ones and then the year's.
+pub spec fn carried_on(
+  n: Int,
+  soil: Soil,
+  crop: Crop,
+  known: [DayReport],
+  year: [Weather],
+) -> DayReport {
+  require 0 <= n <= max(known.size, year.size)
+  require every report in known { report.is_sound(soil, crop) }
+  decreases n
+  claim result.is_sound(soil, crop)
+
+  if n <= known.size { return eve_of(n, known, soil) }
+  carried_on(n - 1, soil, crop, known, year).next(soil, crop, Day { weather: year[n - 1] })
+}
+
+// Says that the crop is ripe after this many days, and wasn't the day before.
+pub spec fn ripens_on(
+  day: Int,
+  soil: Soil,
+  crop: Crop,
+  known: [DayReport],
+  year: [Weather],
+) -> Bool {
+  require day <= max(known.size, year.size)
+  require every report in known { report.is_sound(soil, crop) }
+
+  day >= 1
+    and carried_on(day - 1, soil, crop, known, year).warmth < crop.ripe_at()
+    and carried_on(day, soil, crop, known, year).warmth == crop.ripe_at()
 }
 
 pub spec fn is_hail_free(days: [Day]) -> Bool {
