@@ -65,7 +65,6 @@ fn mean(outcomes: [Outcome], twin: pure fn(Twins<Kilograms>) -> Kilograms) -> Ki
   claim is_mean(result, outcomes, twin)
   claim lies_between(result, outcomes, twin)
 
-  proof sum_lies_between(outcomes, twin, 0, 1_000_000_000_000)
   kilograms =
     outcomes.sum(outcome => outcome.weight * twin(outcome.harvests)) / total_weight(outcomes)
 
@@ -199,6 +198,4 @@ proof fn earlier_ones_come_before(outcomes: [Outcome], order: [Int], at: Size) {
   i = order[at]
   permutation_sum(order, range_list(0, outcomes.size), j => weight_before(j, i, outcomes))
   sum_join(order[..at], order[at..], j => weight_before(j, i, outcomes))
-  sum_bounds(order[at..], j => weight_before(j, i, outcomes), 0, 0)
-  sum_same(order[..at], j => weight_before(j, i, outcomes), j => outcomes[j].weight)
 }

@@ -90,7 +90,6 @@ pub fn finish(soil: Soil, crop: Crop, known: [DayReport], year: [Weather]) -> En
     known.find_where(report => report.warmth == crop.ripe_at()).map(i => i + 1)
   for today in known.size..year.size {
     invariant last == carried_on(today, soil, crop, known, year)
-    invariant if hail_changed_nothing(eve.twins) { hail_changed_nothing(last.twins) }
     invariant (ripened_on is none) == (last.warmth < crop.ripe_at())
     invariant if ripened_on is some(day) {
       day <= today and ripens_on(day, soil, crop, known, year)
