@@ -26,6 +26,44 @@ The **hail** loss is what the field would have gained without the hail, in the s
 **shared** remainder is what either would have taken without the other. The hail loss is negative if
 a storm saved more water than it did harm, and the remainder can be negative too.
 
+## Forecast before harvest
+
+Ten days after that storm, hail has only cost 16,467 kg so far. To say what the claim will come to,
+finish the season in the weather of other years, which are called outlooks. This makes up a wet year
+and a rainless one, and gives them with the dry one, when 86 days are known:
+
+    head -n 88 hosts/c/dry-summer.txt > dist/so-far.txt
+    awk '!/^#/ { print $1, $2, 20, $4 }' hosts/c/dry-summer.txt > dist/wet.txt
+    awk '!/^#/ { print $1, $2, 0, $4 }' hosts/c/dry-summer.txt > dist/rainless.txt
+    dist/adjust dist/wet.txt dist/rainless.txt hosts/c/dry-summer.txt < dist/so-far.txt
+
+That prints the known days, and then:
+
+    FORECAST: the expected settlement, if there's no more hail
+    Harvest                        44720 kg
+      without the hail             80224 kg
+      without the dry weather      66573 kg
+      without either              132000 kg
+    Loss                           87280 kg
+      to hail                      35504 kg
+      to dry weather               21853 kg
+      shared                       29923 kg
+
+    Low hail loss                  20179 kg  dist/rainless.txt
+    Middle hail loss               34158 kg  hosts/c/dry-summer.txt
+    High hail loss                 52176 kg  dist/wet.txt
+    0 of 3 years didn't ripen
+
+- **A forecast assumes no more hail.** Any hail in the other years' files is ignored.
+- **An outlook should run to the last day that the crop could stand in the field.** One that's cut
+  short counts as unripe, with only what the crop had earned, both in the mean and in the range.
+- Each outlook starts at the same sowing date, and as many of its days are skipped as are known. So
+  the same outlooks serve all season.
+- Each expected harvest is the outlooks' weighted mean, rounded down, and the losses come from those
+  four. This caller gives every year the same weight.
+- Going up by hail loss, the low, the middle and the high outlook are the first at which the weights
+  reach 10%, 50% and 90% of the total.
+
 ## Call it
 
 Start from [hosts/c/adjust.c](hosts/c/adjust.c), and the tables in [hosts/c/maize.h](hosts/c/maize.h).
@@ -35,12 +73,15 @@ Those tables are made up, so use your own. dist/c/hailtwin.h describes every fie
 |-|-|
 | `hailtwin_assess(&field, &crop, days)` | Each day's condition, four harvests and the losses, or `NotRipe` if the days end before the crop ripens |
 | `hailtwin_assess_so_far(&field, &crop, days)` | The same for an unfinished season, counting only the yield that's been earned so far |
+| `hailtwin_forecast(&field, &crop, known, outlooks)` | The known days' conditions, each outlook's outcome, the expected settlement, the unripe weight and the range, or `NotRipe` if the crop ripens in no outlook |
 
 - `days` runs from sowing to harvest. Each has its weather, and its hail damage, which is zero on
   most days.
-- Fill in any missing readings first. Both calls refuse a day with more than 40 mm of evaporation or
-  900 mm of rain, and so a marker such as 999.9. A marker within those limits, such as 0 or a rain
-  of 99.9 mm, can't be told from weather.
+- A forecast takes 1 to 1,000 outlooks, each with a weight from 1 to 1,000. Its `low`, `middle` and
+  `high` are indexes into `outcomes`, from 0. An outcome's `ripened_on` counts sowing as day 1.
+- Fill in any missing readings first. Every call refuses a day with more than 40 mm of evaporation
+  or 900 mm of rain, and so a marker such as 999.9, even on an outlook's day that's skipped. A marker
+  within those limits, such as 0 or a rain of 99.9 mm, can't be told from weather.
 - The layers' thickness affects the answer. The sun dries all of the first layer and nothing below
   it, and water spreads evenly through each. So divide every field's soil the same way, such as
   150 mm at the top, and then no more than 300 mm at a time.
@@ -51,7 +92,8 @@ Those tables are made up, so use your own. dist/c/hailtwin.h describes every fie
 - **Call inside `hailtwin_TRY`.** A number that's out of range or a table that's out of order then
   gives a status, and `hailtwin_stopped()` names the rule. Its heap is then lost, with any earlier
   results in it. Outside `hailtwin_TRY`, they abort the process.
-- Free a result with `hailtwin_free_heap`, or with `hailtwin_drop_Assessment` if it had no heap.
+- Free a result with `hailtwin_free_heap`, or if it had no heap, with `hailtwin_drop_Assessment` or
+  `hailtwin_drop_Forecast`.
 - The library keeps no state, so threads can share tables, each with its own heap.
 
 ## How a day goes
@@ -130,6 +172,22 @@ All of this holds for every input that the library accepts.
 - With neither cause, a ripe field gives its expected yield. `hailtwin_assess` fails only if the
   crop isn't ripe, and always does then.
 
+**Forecasts**
+- Each outlook's harvests and losses are exactly those from assessing the known days followed by its
+  remaining days, whatever other outlooks are given. Its day of ripening is the first on which that
+  season's crop is ripe, and it has none just if there's no such day.
+- The soil and the daily conditions are those from assessing the known days.
+- A forecast fails only if the crop ripens in no outlook, and always does then. The unripe weight is
+  that of the outlooks in which it didn't.
+- Each expected harvest is the outlooks' weighted mean, rounded down once to a kilogram, and lies
+  between the least and the most that they gave for it.
+- The expected losses come from those four as a finished season's do, and add up to the kilogram.
+  The dry-weather loss is never negative, and is 0 if it's 0 in every outlook. With no hail in the
+  known days, the hail loss and the remainder are 0.
+- The outlooks that come before the low one, by hail loss and then in the order given, have less than
+  10% of the weight, and with it they have at least that. So it is for the middle one at 50%, and the
+  high one at 90%.
+
 Nothing overflows or indexes out of range.
 
 ## What's only tested
@@ -143,7 +201,7 @@ The proofs stop short of these amounts:
   be the table's.
 - How far missing leaves and a shortage slow growth, how much harm a shortage does, and how fast
   leaves regrow.
-- The two figures in `NotRipe`.
+- The two figures in `NotRipe`, from an assessment or a forecast.
 
 They're compared with cases worked by hand. All but the last are also compared with a plain
 floating-point version, on generated seasons of up to 120 days, 5 layers and 6 stages:
@@ -162,7 +220,8 @@ day's harm, ground and share kept are allowed a further 0.0000006% over 100% −
 
 It's only tested, on generated seasons, that the soil below the deepest roots changes no harvest.
 The C caller, and calls from C on several threads or with the largest claim, are only tested too.
-So are the owner's settlements for the sample maize, in hosts/c/test_summers.c.
+So are the owner's settlements and forecasts for the sample maize, in hosts/c/test_summers.c and
+hosts/c/test_forecasts.c.
 The plain version follows the same rules as the library, so it can't show that they suit a real
 field. None of it has been compared with real harvests.
 

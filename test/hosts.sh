@@ -60,7 +60,17 @@ while [ $line -lt "$(wc -l < $season)" ]; do
   line=$((line + 1))
 done
 
-# The forecasts are run in the work folder, so that the reports have only the files' own names.
+# The README's forecast runs as shown. Its first four indented lines are commands, and the rest are
+# the end of what they print.
+sed -n '/^## Forecast/,/^## Call it/s/^    //p' README.md > "$work/shown"
+mkdir -p "$work/dist" "$work/hosts/c"
+cp "$work/adjust" "$work/dist"
+cp $season "$work/hosts/c"
+(cd "$work" && head -n 4 shown | sh -e > report)
+sed -n '/^FORECAST/,$p' "$work/report" | grep . > "$work/printed"
+tail -n +5 "$work/shown" | diff - "$work/printed"
+
+# The other forecasts are run in the work folder, so that reports have only the files' own names.
 expected=$PWD/hosts/c/forecast.expected
 cp $season "$work/dry"
 cd "$work"
