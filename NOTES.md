@@ -1,7 +1,13 @@
 # Notes
 
 ## Open questions for the owner
-None.
+1. What should happen when the stage that's seen is earlier than the one that the crop was in the
+   day before? Taking it would send the crop back a stage, against rule 3, and ignoring it would
+   judge that day's storm by the wrong charts, against rule 15. So it's refused, as a sighting that
+   can't be right. But a crop that's a few days behind the station's warmth will meet this: the
+   sample is silking from day 71, so stretching seen on day 72 is refused unless it's also given
+   for day 71. The library could instead hold those earlier days back by itself, but then a later
+   sighting would change their reports, and the charts for any storm on them.
 
 ## Rules that must always hold
 1. My field and its undamaged twin are the same in every way until the day that hail damages it.
@@ -21,13 +27,18 @@ None.
 12. My expected losses add up to the kilogram, the dry-weather loss is never negative, and hail isn't
     blamed if there has been none.
 13. Each expected harvest lies between the least and the most that the outlooks gave for it.
+14. A season with no sightings, or only ones that agree with the warmth, gets exactly the answers
+    that the warmth alone gives.
+15. A storm on a day with a sighting is judged by the charts of the stage that was seen.
+16. With neither hail nor dry weather, my ripe field gives its expected yield, whatever was seen.
 
 ## Other rules
 - Neither hail nor drought changes the pace of the stages, so all four twins share a stage.
 - A day's degree-days are the mean of its low and its high, each held between the crop's base and
   top temperatures, less the base. They're rounded down to a hundredth each day.
 - A day that crosses into a new stage takes that stage's rates of regrowth and drought harm.
-- A storm is judged at the stage reached at the end of its day, after that day's warmth and growth.
+- A storm is judged at the stage reached at the end of its day, after that day's warmth, sighting and
+  growth.
 - Charts hold only lasting harm. The growth that's missed while leaves are gone is simulated, so a
   chart that included it would count it twice.
 - A ripe crop stops growing and drinking. Hail still harms it, by the last stage's charts.
@@ -60,6 +71,20 @@ None.
 - The shared remainder is reported, and the claims program decides who bears it.
 - A hail loss may be negative, where a storm saved more water than it did harm.
 - A field has one soil and one damage figure a day. Assess unevenly hit parts separately.
+
+## Other rules of a sighting
+- Any day of an assessment, or known day of a forecast, may have one. It holds for all four twins.
+- If the warmth wouldn't have put the crop in the stage that was seen, it ends the day at the nearest
+  figure in that stage, and later days add to that. Going ahead, that's where the stage begins.
+  Holding back, it's a hundredth of a degree-day before the stage ends.
+- Seeing the last stage neither ripens a crop nor keeps it from ripening.
+- Cover, roots and earned yield follow the warmth. Regrowth and a shortage's lasting harm are at the
+  seen stage's rates, for the degree-days that the weather gave. That's all of them on a day that's
+  held back, and none of those that a sighting adds.
+- It's refused if the table has no such stage, or if the crop was in a later one the day before,
+  whether by its warmth or by another sighting.
+- In the sample caller, it's a stage's name, spelled as in the report, after a line's 4 or 7 numbers.
+  Any other word makes the line unreadable, even in an outlook's file, where a name is ignored.
 
 ## Other rules of a forecast
 - It takes 1 to 1,000 outlooks, each with a weight from 1 to 1,000. Anything out of range is refused,
