@@ -97,6 +97,34 @@ pub fn Crop.stage_at(self, warmth: Warmth) -> Size {
   @stages.find_where(stage => warmth < stage.ends_at) else (@stages.size - 1)
 }
 
+// Says whether a day that begins with `before` of warmth can end in the stage that was `seen`, if
+// any was. The table has to have that stage, and the crop can't go back to it.
+pub fn Crop.can_be_seen(self, before: Warmth, seen: Size?) -> Bool {
+  stage = seen else return true
+  @stage_at(before) <= stage < @stages.size
+}
+
+// Returns the warmth since sowing at the end of a day that began with `before`. If a stage was
+// `seen`, it's the figure in that stage that's nearest to the weather's.
+pub fn Crop.warmth_after(self, before: Warmth, weather: Weather, seen: Size?) -> Warmth {
+  proved require before <= @ripe_at() and @can_be_seen(before, seen)
+
+  spec by_weather = min(before + @warmth_of(weather), @ripe_at())
+
+  claim before <= result <= @ripe_at()
+  claim if seen is none or seen == @stage_at(by_weather) { result == by_weather }
+  claim if seen is some(stage) { @stage_at(result) == stage }
+  claim every other: Warmth {
+    if seen == @stage_at(other) { (result - by_weather).abs() <= (other - by_weather).abs() }
+  }
+
+  warmth = min(before + @warmth_of(weather), @ripe_at())
+  stage = seen else return warmth
+  least = if stage == 0 { 0 } else { @stages[stage - 1].ends_at }
+  most = if stage == @stages.size - 1 { @ripe_at() } else { @stages[stage].ends_at - 1 }
+  warmth.clamp(least, most)
+}
+
 // The columns of the table that change steadily.
 pub data Shape { yield_built: Share, cover: Share, root_depth: Depth }
 
@@ -133,10 +161,11 @@ fn Stage.shape(self) -> Shape {
   Shape { yield_built: @yield_built, cover: @cover, root_depth: @root_depth }
 }
 
-// Returns the day that follows `before` of warmth since sowing.
-pub fn Crop.growth(self, before: Warmth, weather: Weather) -> Growth {
-  proved require before <= @ripe_at()
-  claim result.warmth == min(before + @warmth_of(weather), @ripe_at())
+// Returns the day that follows `before` of warmth since sowing, on which a stage may have been
+// `seen`.
+pub fn Crop.growth(self, before: Warmth, weather: Weather, seen: Size? = none) -> Growth {
+  proved require before <= @ripe_at() and @can_be_seen(before, seen)
+  claim result.warmth == @warmth_after(before, weather, seen)
   claim result.stage == @stage_at(result.warmth) and result.stage >= @stage_at(before)
   claim result.yield_gain == @shape_at(result.warmth).yield_built - @shape_at(before).yield_built
   claim result.cover == @shape_at(result.warmth).cover
@@ -144,10 +173,13 @@ pub fn Crop.growth(self, before: Warmth, weather: Weather) -> Growth {
   claim result.thirst == if before < @ripe_at() { @thirst } else { 0 }
   claim if @stages[result.stage].regrowth == 0 { result.regrowth == 0 }
 
-  warmth = min(before + @warmth_of(weather), @ripe_at())
+  warmth = @warmth_after(before, weather, seen)
   proof yield_never_falls(self, before, warmth)
   stage = @stage_at(warmth)
   shape = @shape_at(warmth)
+
+  // The rates run for the weather's degree-days, up to ripeness, however far a sighting moved it.
+  degree_days = if warmth == @ripe_at() { warmth - before } else { @warmth_of(weather) }
   Growth {
     warmth,
     stage,
@@ -155,8 +187,8 @@ pub fn Crop.growth(self, before: Warmth, weather: Weather) -> Growth {
     cover: shape.cover,
     root_depth: shape.root_depth,
     thirst: if before == @ripe_at() { 0 } else { @thirst },
-    regrowth: accumulated(@stages[stage].regrowth, warmth - before),
-    drought_harm: accumulated(@stages[stage].drought_harm, warmth - before),
+    regrowth: accumulated(@stages[stage].regrowth, degree_days),
+    drought_harm: accumulated(@stages[stage].drought_harm, degree_days),
   }
 }
 

@@ -67,6 +67,70 @@ test "a ripe crop stops growing and drinking" {
   expect later.warmth == crop.ripe_at() and later.yield_gain == 0 and later.thirst == 0
 }
 
+// Returns the warmth after a day that gives 1000 hundredths. The stages end every 10,000.
+fn warmth_when_seen(before: Warmth, seen: Size) -> Warmth {
+  sample_crop().warmth_after(before, mild_day(0), seen)
+}
+
+test warmth_when_seen {
+  0, 0      => 1000
+  0, 1      => 10_000
+  0, 2      => 20_000
+  8999, 0   => 9999
+  8999, 1   => 10_000
+  9000, 0   => 9999
+  9000, 1   => 10_000
+  9999, 0   => 9999
+  9999, 1   => 10_999
+  29_500, 2 => 30_000
+  30_000, 2 => 30_000
+}
+
+fn is_believed(before: Warmth, seen: Size) -> Bool { sample_crop().can_be_seen(before, seen) }
+
+test is_believed {
+  0, 2      => true
+  0, 3      => false
+  9999, 0   => true
+  10_000, 0 => false
+  10_000, 1 => true
+  30_000, 1 => false
+  30_000, 2 => true
+  30_000, 3 => false
+}
+
+test "a crop that's seen ahead earns what it skipped, and has the rates for the weather alone" {
+  expect sample_crop().growth(40 * degree, mild_day(0), seen: 1) == Growth {
+    warmth: 100 * degree,
+    stage: 1,
+    yield_gain: 12 * percent,
+    cover: whole,
+    root_depth: 400 * millimeter,
+    thirst: whole,
+    regrowth: 0,
+    drought_harm: 5 * percent,
+  }
+}
+
+test "a crop that's held back earns nothing, and has the rates for all of the day's weather" {
+  leafing = sample_crop().growth(100 * degree - 1, mild_day(0), seen: 0)
+  expect leafing.yield_gain == 0 and leafing.regrowth == 10 * percent and leafing.drought_harm == 0
+
+  // The weather alone would have ripened this one, with degree-days to spare.
+  var crop = sample_crop()
+  crop.stages[2].ends_at = 201 * degree
+  flowering = crop.growth(200 * degree - 1, mild_day(0), seen: 1)
+  expect flowering.yield_gain == 0 and flowering.drought_harm == 5 * percent
+}
+
+test "the rates stop at ripeness, whether or not the last stage is seen" {
+  var crop = sample_crop()
+  crop.stages[2].drought_harm = percent
+  expect crop.growth(296 * degree, mild_day(0)).drought_harm == 4 * percent
+  expect crop.growth(296 * degree, mild_day(0), seen: 2).drought_harm == 4 * percent
+  expect crop.growth(300 * degree, mild_day(0), seen: 2).drought_harm == 0
+}
+
 test "a rate comes to no more than everything" {
   expect accumulated(percent, 250) == 25 * percent / 10
   expect accumulated(whole, 20 * degree) == whole
