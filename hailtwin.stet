@@ -59,6 +59,8 @@ pub data NotRipe { warmth: Warmth, needed: Warmth }
 
 // Assesses a finished season. `days` runs from sowing to harvest, with none left out.
 export fn assess(field: Field, crop: Crop, days: [Day]) -> Assessment fails NotRipe {
+  require season.sightings_can_be_right(crop, days)
+
   spec so_far = assess_so_far(field, crop, days)
 
   claim succeeds == ripens(crop, so_far.days)
@@ -74,6 +76,8 @@ export fn assess(field: Field, crop: Crop, days: [Day]) -> Assessment fails NotR
 // Assesses a season whose crop may not have ripened. Its harvests are only what has been earned by
 // the last day, so its losses aren't a forecast.
 export fn assess_so_far(field: Field, crop: Crop, days: [Day]) -> Assessment {
+  require season.sightings_can_be_right(crop, days)
+
   spec harvests = result.harvests
   spec losses = result.losses
   spec at_end = season.eve_of(result.days.size, result.days, result.soil).twins
@@ -121,6 +125,7 @@ export fn assess_so_far(field: Field, crop: Crop, days: [Day]) -> Assessment {
 export fn forecast(field: Field, crop: Crop, known: [Day], outlooks: [Outlook]) -> Forecast
     fails NotRipe {
   require 1 <= outlooks.size <= max_outlooks
+  require season.sightings_can_be_right(crop, known)
 
   spec so_far = assess_so_far(field, crop, known)
 

@@ -8,7 +8,13 @@ import ./units { Share, Warmth, portion, whole }
 import ./weather { Weather }
 
 // One day of the season. Its hail strikes at its end, after its growth.
-pub data Day { weather: Weather, hail: Damage = Damage {} }
+pub data Day {
+  weather: Weather,
+  hail: Damage = Damage {},
+  // The stage that was seen in the field, as an index into the crop's stages. It overrules the
+  // warmth, but can't be earlier than the day before's stage.
+  seen_stage: Size? = none,
+}
 
 // A value for the field with and without each cause of loss.
 pub data Twins<T> {
@@ -23,7 +29,7 @@ pub data Twins<T> {
 
 // The field and its twins at the end of a day.
 pub data DayReport {
-  // The warmth since sowing, which stops rising once the crop is ripe.
+  // The warmth since sowing, as any sightings have moved it. It stops rising once the crop is ripe.
   warmth: Warmth,
   // An index into the crop's stages.
   stage: Size,
@@ -35,8 +41,20 @@ pub data DayReport {
 // A season's last day, and the day on which its crop ripened, counting the first as 1.
 pub data Ending { last: DayReport, ripened_on: Size? }
 
+// Says whether each stage that was seen is in the table, and no earlier than the day before's.
+pub fn sightings_can_be_right(crop: Crop, days: [Day]) -> Bool {
+  var warmth: Warmth = 0
+  for day in days {
+    if not crop.can_be_seen(warmth, day.seen_stage) { return false }
+    warmth = crop.warmth_after(warmth, day.weather, day.seen_stage)
+  }
+
+  true
+}
+
 // Returns a report for each day.
 pub fn grow(soil: Soil, crop: Crop, days: [Day]) -> List<DayReport> {
+  proved require sightings_can_be_right(crop, days)
   claim result.size == days.size
   claim every report in result { report.is_sound(soil, crop) }
   claim every report in result { report.warmth <= eve_of(result.size, result, soil).warmth }
@@ -109,7 +127,7 @@ pub fn DayReport.at_sowing(soil: Soil) -> DayReport {
 }
 
 fn DayReport.next(self, soil: Soil, crop: Crop, day: Day) -> DayReport {
-  proved require @is_sound(soil, crop)
+  proved require @is_sound(soil, crop) and crop.can_be_seen(@warmth, day.seen_stage)
   claim result.is_sound(soil, crop)
   claim result.follows(self, day, soil, crop)
   claim result.is_grown_from(self, day, soil, crop)
@@ -121,7 +139,7 @@ fn DayReport.next(self, soil: Soil, crop: Crop, day: Day) -> DayReport {
     drought_changed_nothing(result.twins)
   }
 
-  growth = crop.growth(@warmth, day.weather)
+  growth = crop.growth(@warmth, day.weather, day.seen_stage)
   var twins = Twins {
     actual: @twins.actual.grown(soil, crop, day.weather, growth, :rainfed),
     without_hail: @twins.without_hail.grown(soil, crop, day.weather, growth, :rainfed),
@@ -200,7 +218,7 @@ pub spec fn got_all_it_needed(reports: [DayReport], days: [Day], soil: Soil, cro
 }
 
 spec fn need_of(twin: Condition, eve: DayReport, day: Day, crop: Crop) -> Int {
-  twin.need(day.weather, crop.growth(eve.warmth, day.weather))
+  twin.need(day.weather, crop.growth(eve.warmth, day.weather, day.seen_stage))
 }
 
 pub spec fn hail_changed_nothing(twins: Twins<Condition>) -> Bool {
@@ -239,7 +257,7 @@ spec fn all_of(twins: Twins<Condition>) -> [Condition; 4] {
 
 // How every day's report relates to the one before it.
 pub spec fn DayReport.follows(self, eve: DayReport, day: Day, soil: Soil, crop: Crop) -> Bool {
-  @warmth == min(eve.warmth + crop.warmth_of(day.weather), crop.ripe_at())
+  @warmth == crop.warmth_after(eve.warmth, day.weather, day.seen_stage)
     and @stage >= eve.stage
     and is_charged(@hail_harm, @twins, eve.twins)
     and is_watered(@twins, eve, day, crop)
@@ -302,7 +320,7 @@ pub spec fn DayReport.is_grown_from(
   soil: Soil,
   crop: Crop,
 ) -> Bool {
-  growth = crop.growth(eve.warmth, day.weather)
+  growth = crop.growth(eve.warmth, day.weather, day.seen_stage)
   actual = eve.twins.actual.grown(soil, crop, day.weather, growth, :rainfed)
   watered = eve.twins.without_drought.grown(soil, crop, day.weather, growth, :watered)
   harm = crop.stages[growth.stage].charts.harm(day.hail, watered.leaves, watered.plants)

@@ -91,4 +91,35 @@ test "hail on a ripe crop is judged at the last stage" {
   expect last.stage == 2 and last.hail_harm == 5 * percent
 }
 
+test "a storm is judged at the stage that was seen, and later days go on from there" {
+  var early = mild_season(5), late = mild_season(5)
+  early[4] = Day { ..early[4], hail: half_stripped, seen_stage: 1 }
+  ahead = grow(sample_soil(), sample_crop(), early)
+  expect ahead[4].hail_harm == 40 * percent and ahead[5].warmth == 110 * degree
+
+  late[9] = Day { ..late[9], hail: half_stripped, seen_stage: 0 }
+  behind = grow(sample_soil(), sample_crop(), late)
+  expect behind[9].hail_harm == 0 and behind[10].warmth == 110 * degree - 1
+}
+
+// Each pair is a day and the stage that was seen on it. Left alone, the crop flowers on day 9.
+fn is_accepted(sightings: [(Int, Int)]) -> Bool {
+  var days = mild_season(5)
+  for (day, stage) in sightings { days[day].seen_stage = stage }
+  sightings_can_be_right(sample_crop(), days)
+}
+
+test is_accepted {
+  [(0, 2)]          => true
+  [(0, 3)]          => false
+  [(29, 3)]         => false
+  [(9, 0)]          => true
+  [(10, 0)]         => false
+  [(9, 0), (10, 0)] => true
+  [(9, 0), (11, 0)] => false
+  [(2, 1), (3, 0)]  => false
+  [(2, 1), (12, 1)] => true
+  [(2, 1), (13, 1)] => false
+}
+
 test "no days give no reports" { expect grow(sample_soil(), sample_crop(), []).is_empty() }

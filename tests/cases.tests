@@ -7,7 +7,7 @@ import /src/hail { Chart, Charts, Damage }
 import /src/outlook { Outlook }
 import /src/season { Day }
 import /src/soil { Layer, Soil }
-import /src/units { Share, degree, millimeter, percent, whole }
+import /src/units { Share, Warmth, degree, millimeter, percent, whole }
 import /src/weather { Weather }
 
 pub data Case { field: Field, crop: Crop, days: List<Day> }
@@ -34,6 +34,26 @@ pub fn draw_uneven_case(seed: u64) -> Case {
     low = day.weather.low - rng.below(degree)
     day.weather = Weather { ..day.weather, low, high: day.weather.high + rng.below(degree) }
     if rng.below(10) == 0 { day.weather.evaporation = 0 }
+  }
+
+  case
+}
+
+// Replaces a case's sightings with ones that can be right. Most are of the day before's stage, so
+// they agree with the warmth or hold the crop back, and the rest are of any stage from there on.
+pub fn with_sightings(take case: Case, seed: u64) -> Case {
+  var rng = random.new(seed +% 2), warmth: Warmth = 0
+  visited_days = rng.between(1, 100)
+  for edit day in case.days {
+    earliest = case.crop.stage_at(warmth)
+    latest = if rng.below(visited_days + 1) < 2 { case.crop.stages.size - 1 } else { earliest }
+    day.seen_stage = if rng.below(100) < visited_days {
+      rng.between(earliest, latest)
+    } else {
+      none
+    }
+
+    warmth = case.crop.warmth_after(warmth, day.weather, day.seen_stage)
   }
 
   case

@@ -6,7 +6,7 @@ import /src/samples { straight_chart }
 import /src/season { Day }
 import /src/soil { Layer, Soil }
 import /src/units { Depth, Share, whole }
-import ./cases { Case, draw_case }
+import ./cases { Case, draw_case, with_sightings }
 
 fn assessed(case: Case, days: [Day]) -> Assessment {
   hailtwin.assess_so_far(case.field, case.crop, days)
@@ -148,5 +148,8 @@ test "the soil below the deepest roots changes no harvest" (seed: u64) {
 
 // These days aren't believable: they reach the ends of every range.
 test "drought never earns a gain, in any weather" (seed: u64, days: List<Day>) {
-  expect assessed(draw_case(seed), days).losses.drought >= 0
+  case = draw_case(seed)
+  unseen = days.map(day => Day { ..day, seen_stage: none })
+  expect assessed(case, unseen).losses.drought >= 0
+  expect assessed(case, with_sightings(Case { ..case, days }, seed).days).losses.drought >= 0
 }

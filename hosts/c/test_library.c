@@ -186,6 +186,46 @@ static void test_the_limits_on_a_days_water(void) {
   REFUSES(field.soil.intake = MM(10000) + 1, "DailyWater");
 }
 
+static void see(Claim *claim, size_t day, int64_t stage) {
+  claim->days[day].seen_stage.is_some = true;
+  claim->days[day].seen_stage.value = stage;
+}
+
+// On any day, even once the crop is ripe, a sighting has to be in the table, and no earlier than
+// the day before's stage.
+static void test_sightings_that_cant_be_right(void) {
+  const int64_t stage_count = COUNT(maize_stages);
+  Claim claim;
+  fill_claim(&claim, 6);
+  hailtwin_Assessment unseen = assess(&claim, season_days).ok;
+
+  for (size_t i = 0; i < season_days; i++) {
+    int64_t earliest = i == 0 ? 0 : unseen.days.data[i - 1].stage;
+    for (int64_t stage = 0; stage <= stage_count; stage++) {
+      fill_claim(&claim, 6);
+      see(&claim, i, stage);
+      if (earliest <= stage && stage < stage_count) {
+        expect_every_call_accepts(&claim);
+      } else {
+        expect_every_call_refuses(&claim, "sightings_can_be_right");
+      }
+    }
+  }
+  hailtwin_drop_Assessment(&unseen);
+
+  fill_claim(&claim, 6);
+  see(&claim, storm_day, -1);
+  expect_every_call_refuses(&claim, "isn't a valid Size");
+  see(&claim, storm_day, INT64_MAX);
+  expect_every_call_refuses(&claim, "isn't a valid Size");
+
+  // The warmth alone would allow the second of these.
+  fill_claim(&claim, 6);
+  see(&claim, 10, 2);
+  see(&claim, 11, 1);
+  expect_every_call_refuses(&claim, "sightings_can_be_right");
+}
+
 static void test_memory(void) {
   Claim claim;
   fill_claim(&claim, 1);
@@ -309,6 +349,7 @@ int main(void) {
   test_a_layer_that_goes_on_below_the_roots();
   test_bad_data();
   test_the_limits_on_a_days_water();
+  test_sightings_that_cant_be_right();
   test_memory();
   test_threads_share_tables();
   test_the_largest_claim();
