@@ -27,6 +27,23 @@ test "later weather and storms never change what an earlier day reported" (seed:
   expect assessed(case, case.days[..known]).days == assessed(case, case.days).days[..known]
 }
 
+test "sightings that agree with the warmth change nothing" (seed: u64, spacing: u8) {
+  case = draw_case(seed)
+  unseen = assessed(case, case.days)
+  var days = copy case.days
+  for i, report in unseen.days {
+    if i % (Int(spacing) % 5 + 1) == 0 { days[i].seen_stage = report.stage }
+  }
+
+  expect assessed(case, days) == unseen
+}
+
+test "a later sighting never changes what an earlier day reported" (seed: u64, cut: u8) {
+  case = with_sightings(draw_case(seed), seed)
+  known = Int(cut) % case.days.size
+  expect assessed(case, case.days[..known]).days == assessed(case, case.days).days[..known]
+}
+
 // A storm can spare the crop a later one's charge for the same leaves or plants. See NOTES.md.
 test "with enough water, one more storm never raises the harvest, if none later does the same" (
   seed: u64,
@@ -143,7 +160,9 @@ test "the soil below the deepest roots changes no harvest" (seed: u64) {
   case = draw_case(seed)
   deepest = case.crop.stages.map(stage => stage.root_depth).max() else panic("a crop has stages")
   shallow = on_bedrock(case, deepest)
-  expect assessed(case, case.days).harvests == assessed(shallow, case.days).harvests
+  for days in [case.days, with_sightings(case, seed).days] {
+    expect assessed(case, days).harvests == assessed(shallow, days).harvests
+  }
 }
 
 // These days aren't believable: they reach the ends of every range.

@@ -4,7 +4,7 @@ import /hailtwin { Assessment, Forecast, NotRipe }
 import /src/loss { Kilograms }
 import /src/outlook { Outcome, Outlook }
 import /src/season { Day, Twins }
-import ./cases { Case, draw_case, draw_outlooks }
+import ./cases { Case, draw_case, draw_outlooks, with_sightings }
 
 // Returns the assessment of the known days followed by the outlook's remaining ones.
 fn whole_season(case: Case, outlook: Outlook) -> Assessment {
@@ -55,8 +55,7 @@ fn forecast_of(case: Case, outlooks: [Outlook]) -> Forecast {
   hailtwin.forecast(case.field, case.crop, case.days, outlooks)
 }
 
-test "a forecast agrees with the slow one" (seed: u64, known: u8) {
-  var case = draw_case(seed)
+fn expect_agreement(take case: Case, seed: u64, known: u8) {
   case.days.truncate(Int(known) % (case.days.size + 1))
   outlooks = draw_outlooks(seed)
   outcomes = outlooks.map(outlook => slow_outcome(case, outlook))
@@ -87,4 +86,9 @@ test "a forecast agrees with the slow one" (seed: u64, known: u8) {
   expect forecast.low == slow_percentile(outcomes, 10)
   expect forecast.middle == slow_percentile(outcomes, 50)
   expect forecast.high == slow_percentile(outcomes, 90)
+}
+
+test "a forecast agrees with the slow one" (seed: u64, known: u8) {
+  expect_agreement(draw_case(seed), seed, known)
+  expect_agreement(with_sightings(draw_case(seed), seed), seed, known)
 }

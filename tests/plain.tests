@@ -6,7 +6,7 @@ import /src/crop { Crop }
 import /src/hail { Chart, Charts, Damage }
 import /src/plot { Condition }
 import /src/season { Day, DayReport, Twins }
-import ./cases { Case, draw_case, draw_uneven_case }
+import ./cases { Case, draw_case, draw_uneven_case, with_sightings }
 
 // Shares are fractions here, water is in millimeters and warmth is in degree-days.
 data Plain {
@@ -132,6 +132,20 @@ fn plain_day(case: Case, eve: Plain, day: Day, has_hail: Bool, has_drought: Bool
   // Only whole hundredths count.
   now.warmth = min(((eve.warmth * 100.0).round() + mean.floor()) / 100.0, ripe)
   while now.stage + 1 < yields.size and now.warmth >= yields[now.stage].0 { now.stage += 1 }
+
+  // These are the degree-days that the weather gave, which a sighting doesn't add to or take from.
+  var gained = now.warmth - eve.warmth
+  if day.seen_stage is some(seen) and seen != now.stage {
+    now.warmth = if seen > now.stage {
+      yields[seen - 1].0
+    } else {
+      degrees(crop.stages[seen].ends_at - 1)
+    }
+
+    now.stage = seen
+    gained = mean.floor() / 100.0
+  }
+
   stage = crop.stages[now.stage]
 
   full_cover = read_line(covers, now.warmth)
@@ -150,7 +164,6 @@ fn plain_day(case: Case, eve: Plain, day: Day, has_hail: Bool, has_drought: Bool
 
   if not has_drought { (now.supply, now.supply_tolerance) = (1.0, 0.0) }
 
-  gained = now.warmth - eve.warmth
   now.kept *= 1.0 - fraction(stage.drought_harm) * gained * (1.0 - now.supply)
   if now.plants > 0.0 {
     now.built += (read_line(yields, now.warmth) - read_line(yields, eve.warmth)) * now.leaves
@@ -324,11 +337,13 @@ fn as_plain(report: DayReport, has_hail: Bool, has_drought: Bool) -> Plain {
 test "the library agrees with the plain version" (seed: u64) {
   expect_agreement(draw_case(seed))
   expect_agreement(draw_uneven_case(seed))
+  expect_agreement(with_sightings(draw_uneven_case(seed), seed))
 }
 
 test "each day agrees closely with the plain version's" (seed: u64) {
   expect_daily_agreement(draw_case(seed))
   expect_daily_agreement(draw_uneven_case(seed))
+  expect_daily_agreement(with_sightings(draw_uneven_case(seed), seed))
 }
 
 // This season regrows its leaves in a long drought, and drifted when water was rounded down.
