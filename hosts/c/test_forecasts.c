@@ -10,6 +10,7 @@
 #include "maize.h"
 
 enum { summer_days = 143, usual_known = 86 };
+enum { seedling, leafing, stretching, silking, filling, denting };
 
 // The sample summer, with its storm.
 static hailtwin_Day sample[summer_days];
@@ -104,6 +105,18 @@ static bool is_same_condition(hailtwin_Condition a, hailtwin_Condition b) {
          memcmp(a.water.data, b.water.data, a.water.size * sizeof *a.water.data) == 0;
 }
 
+static void expect_same_days(hailtwin_DayReportList reports, hailtwin_DayReportList others) {
+  assert(reports.size == others.size);
+  for (size_t i = 0; i < reports.size; i++) {
+    hailtwin_DayReport a = reports.data[i], b = others.data[i];
+    assert(a.warmth == b.warmth && a.stage == b.stage && a.hail_harm == b.hail_harm);
+    assert(is_same_condition(a.twins.actual, b.twins.actual));
+    assert(is_same_condition(a.twins.without_hail, b.twins.without_hail));
+    assert(is_same_condition(a.twins.without_drought, b.twins.without_drought));
+    assert(is_same_condition(a.twins.without_either, b.twins.without_either));
+  }
+}
+
 static void test_the_dry_outlook_alone(void) {
   forecast(usual_known, OUTLOOKS(YEAR(dry, 1)));
   expect_all_end_as_the_sample_did();
@@ -112,14 +125,7 @@ static void test_the_dry_outlook_alone(void) {
   hailtwin_Assessment so_far =
       hailtwin_assess_so_far(&twelve_hectares, &maize, (hailtwin_DaySlice){sample, usual_known});
   assert(so_far.losses.hail == 16467);
-  for (size_t i = 0; i < usual_known; i++) {
-    hailtwin_DayReport a = latest.days.data[i], b = so_far.days.data[i];
-    assert(a.warmth == b.warmth && a.stage == b.stage && a.hail_harm == b.hail_harm);
-    assert(is_same_condition(a.twins.actual, b.twins.actual));
-    assert(is_same_condition(a.twins.without_hail, b.twins.without_hail));
-    assert(is_same_condition(a.twins.without_drought, b.twins.without_drought));
-    assert(is_same_condition(a.twins.without_either, b.twins.without_either));
-  }
+  expect_same_days(latest.days, so_far.days);
   hailtwin_drop_Assessment(&so_far);
 }
 
@@ -169,6 +175,49 @@ static void test_every_day_known(void) {
   expect_all_end_as_the_sample_did();
 }
 
+static void see(int day, int stage) {
+  sample[day - 1].seen_stage = (hailtwin_IntOrNone){.is_some = true, .value = stage};
+}
+
+static void forget_sightings(void) {
+  for (size_t i = 0; i < summer_days; i++) sample[i].seen_stage.is_some = false;
+}
+
+static hailtwin_Assessment assess_the_sample(void) {
+  hailtwin_AssessmentOrNotRipe result =
+      hailtwin_assess(&twelve_hectares, &maize, (hailtwin_DaySlice){sample, summer_days});
+  assert(result.kind == hailtwin_AssessmentOrNotRipe_ok);
+  return result.ok;
+}
+
+static void test_sightings_that_agree_with_the_warmth(void) {
+  hailtwin_Assessment unseen = assess_the_sample();
+  see(1, seedling);
+  see(76, silking);
+  see(143, denting);
+  hailtwin_Assessment seen = assess_the_sample();
+  expect_same_days(seen.days, unseen.days);
+  assert(is_the_sample_settlement(seen.harvests, seen.losses));
+
+  forecast(usual_known, OUTLOOKS(YEAR(dry, 1)));
+  expect_all_end_as_the_sample_did();
+
+  forget_sightings();
+  hailtwin_drop_Assessment(&seen);
+  hailtwin_drop_Assessment(&unseen);
+}
+
+static void test_a_forecast_goes_on_from_a_sighting(void) {
+  see(60, silking);
+  hailtwin_Assessment season = assess_the_sample();
+  forecast(usual_known, OUTLOOKS(YEAR(dry, 1)));
+  assert(memcmp(&latest.harvests, &season.harvests, sizeof season.harvests) == 0);
+  assert(outcome(1)->ripened_on.is_some && outcome(1)->ripened_on.value == 119);
+
+  forget_sightings();
+  hailtwin_drop_Assessment(&season);
+}
+
 static void expect_refusal(hailtwin_OutlookSlice outlooks, const char *reason) {
   hailtwin_Heap heap = {0};
   assert(hailtwin_TRY(&heap, try_forecast(usual_known, outlooks)) == hailtwin_PANICKED);
@@ -207,6 +256,8 @@ int main(void) {
   test_years_that_dont_ripen();
   test_no_days_known();
   test_every_day_known();
+  test_sightings_that_agree_with_the_warmth();
+  test_a_forecast_goes_on_from_a_sighting();
   test_the_limits();
   hailtwin_drop_Forecast(&latest);
   puts("the forecasts come out as they should");

@@ -10,6 +10,7 @@
 #include "maize.h"
 
 enum { summer_days = 143 };
+enum { seedling, leafing, stretching, silking, filling, denting };
 
 // `tolerance` is how many kilograms a summer's figures may be off by.
 typedef struct {
@@ -19,7 +20,7 @@ typedef struct {
 
 typedef struct {
   int day;
-  double leaves, plants;
+  double leaves, plants, grain;
 } Storm;
 
 // None of these has a storm.
@@ -54,8 +55,9 @@ static int64_t tolerance;
 // A storm on day 0 ends the list.
 static void settle(const hailtwin_Crop *crop, Summer summer, const Storm *storms) {
   for (; storms->day != 0; storms++) {
-    summer.days[storms->day - 1].hail =
-        (hailtwin_Damage){.leaves = PERCENT(storms->leaves), .plants = PERCENT(storms->plants)};
+    summer.days[storms->day - 1].hail = (hailtwin_Damage){.leaves = PERCENT(storms->leaves),
+                                                          .plants = PERCENT(storms->plants),
+                                                          .grain = PERCENT(storms->grain)};
   }
   hailtwin_AssessmentOrNotRipe result =
       hailtwin_assess(&twelve_hectares, crop, (hailtwin_DaySlice){summer.days, summer_days});
@@ -150,6 +152,75 @@ static void test_a_thinned_stand_in_the_dry_summer(void) {
   assert(weighs(settled.harvests.actual, 74233) && weighs(settled.losses.hail, 4073));
 }
 
+static Summer seen(Summer summer, int day, int stage) {
+  summer.days[day - 1].seen_stage = (hailtwin_IntOrNone){.is_some = true, .value = stage};
+  return summer;
+}
+
+static bool harvests_are(int64_t actual, int64_t without_hail, int64_t without_drought) {
+  hailtwin_TwinsKilograms harvests = settled.harvests;
+  return weighs(harvests.actual, actual) && weighs(harvests.without_hail, without_hail) &&
+         weighs(harvests.without_drought, without_drought) && harvests.without_either == 132000;
+}
+
+static bool first_ripe_on(int day) {
+  return on(day - 1)->warmth < DEGREES(1450) && on(day)->warmth == DEGREES(1450);
+}
+
+static void test_silking_seen_before_the_warmth_says(void) {
+  SETTLE(maize, wet, {68, .leaves = 80});
+  tolerance = 0;
+  assert(on(68)->warmth == 68660 && harm_is(68, 28) && settled.losses.hail == 89372);
+
+  SETTLE(maize, seen(wet, 68, silking), {68, .leaves = 80});
+  tolerance = 0;
+  assert(on(68)->warmth == 72000 && on(69)->warmth == 73385 && harm_is(68, 46));
+  assert(harvests_are(31363, 132000, 31363) && settled.losses.hail == 100637);
+  assert(first_ripe_on(134));
+
+  SETTLE(maize, seen(dry, 68, silking), {68, .leaves = 55, .plants = 5, .grain = 4});
+  tolerance = 15;
+  assert(harm_is(68, 23.392) && harvests_are(46993, 79215, 62190));
+}
+
+static void test_a_sighting_that_skips_a_stage(void) {
+  settle(&maize, seen(wet, 60, filling), (Storm[]){{0}});
+  tolerance = 0;
+  assert(on(60)->warmth == DEGREES(900) && on(60)->twins.actual.yield_built == PERCENT(48));
+  for (int day = 1; day <= summer_days; day++) assert(on(day)->stage != silking);
+  assert(first_ripe_on(102) && harvests_are(132000, 132000, 132000));
+
+  hailtwin_Losses losses = settled.losses;
+  assert(!losses.total && !losses.hail && !losses.drought && !losses.shared);
+}
+
+static void test_leaves_regrow_only_for_the_weathers_warmth(void) {
+  SETTLE(maize, seen(wet, 50, stretching), {45, .leaves = 60});
+  assert(rounds_to(on(49)->twins.actual.leaves, 60.94, 4));
+  assert(rounds_to(on(50)->twins.actual.leaves, 62.875, 4) && on(50)->warmth == DEGREES(500));
+  assert(settled.harvests.actual == 114220);
+}
+
+static void test_a_sighting_moves_a_later_storm_into_another_stage(void) {
+  SETTLE(maize, seen(dry, 60, silking), {76, .leaves = 55, .plants = 5, .grain = 4});
+  tolerance = 15;
+  assert(on(76)->stage == filling && on(76)->warmth == 94030 && harm_is(76, 13.816));
+  assert(harvests_are(61579, 87499, 84108));
+}
+
+// The warmth alone has it silking from day 71, and the summer has only 13 degree-days to spare.
+static void test_a_crop_that_is_held_back(void) {
+  Summer late = seen(wet, 71, stretching);
+  SETTLE(maize, late, {71, .leaves = 80});
+  assert(on(71)->warmth == 71999 && harm_is(71, 28));
+  assert(on(72)->warmth == 73439 && on(72)->stage == silking);
+
+  Summer later = seen(late, 72, stretching);
+  hailtwin_AssessmentOrNotRipe result =
+      hailtwin_assess(&twelve_hectares, &maize, (hailtwin_DaySlice){later.days, summer_days});
+  assert(result.kind == hailtwin_AssessmentOrNotRipe_failed && result.failed.warmth == 143884);
+}
+
 int main(void) {
   read_summers();
   test_two_storms_at_silking();
@@ -159,6 +230,11 @@ int main(void) {
   test_leaves_that_grow_back_between_storms();
   test_seedlings_killed_on_two_days();
   test_a_thinned_stand_in_the_dry_summer();
+  test_silking_seen_before_the_warmth_says();
+  test_a_sighting_that_skips_a_stage();
+  test_leaves_regrow_only_for_the_weathers_warmth();
+  test_a_sighting_moves_a_later_storm_into_another_stage();
+  test_a_crop_that_is_held_back();
   hailtwin_drop_Assessment(&settled);
   puts("the summers settle as they should");
 }
