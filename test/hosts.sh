@@ -51,6 +51,32 @@ refuses '78s/ 55/@55/' 'line 78: has a zero byte'
 refuses '100,$d' "the crop isn't ripe"
 refuses 'd' 'it has had 0 of 1450 degree-days'
 
+# Two lines of notes come first, so line 62 is day 60.
+for ending in tasseling Silking silk silkings 'silking silking' 'silking 55 5 4' '55 silking' \
+  '55 5 4 1 silking' '55 5 4silking' '55 5 4 tasseling'; do
+  refuses "62s/\$/ $ending/" 'line 62: expected 4 or 7 numbers'
+done
+refuses '62s/.*/silking/' 'line 62: expected 4 or 7 numbers'
+refuses '62s/$/ leafing/' 'sightings_can_be_right'
+
+# Expects the season, changed by a sed command, to give these four harvests, to within 15 kg.
+harvests() {
+  sed "$1" $season | "$work/adjust" > "$work/report"
+  grep -A 3 '^Harvest' "$work/report" | awk -v expected="$2" '
+    BEGIN { split(expected, kilograms) }
+    ($(NF - 1) - kilograms[NR]) ^ 2 <= 15 ^ 2 { right++ }
+    END { exit right != 4 }' || { echo "after '$1', expected $2: $(cat "$work/report")"; exit 1; }
+}
+
+harvests '78s/ 55 5 4$//; 70s/$/ 55 5 4 silking/' '46993 79215 62190 132000'
+harvests '62s/$/ silking/' '61579 87499 84108 132000'
+harvests "62s/\$/$(printf '\tsilking \r')/" '61579 87499 84108 132000'
+
+# Every stage's name is read, and sightings that agree with the warmth change nothing.
+sed '3s/$/ seedling/; 42s/$/ leafing/; 62s/$/ stretching/; 78s/$/ silking/; 92s/$/ filling/
+  145s/$/ denting/' $season | "$work/adjust" > "$work/report"
+diff hosts/c/dry-summer.expected "$work/report"
+
 # Zeros can land on any line, even a note, and can swallow its end and the day that follows.
 line=1
 while [ $line -lt "$(wc -l < $season)" ]; do
@@ -91,6 +117,18 @@ for storm in '80 20 10' '101 0 0'; do
   diff "$expected" report
 done
 
+# So is a stage that was seen in it, even one that couldn't be right.
+for ending in denting seedling '80 20 10 denting'; do
+  sed "90s/\$/ $ending/" calm > wet
+  ./adjust wet rainless dry < known > report
+  diff "$expected" report
+done
+
+# A sighting on a known day counts.
+sed '62s/$/ silking/' dry > seen
+./adjust < seen | grep -A 7 '^Harvest' > settled
+head -n 88 seen | ./adjust dry | grep -A 7 '^Harvest' | diff settled -
+
 ./adjust dry cool empty < known > report
 grep -qx "2 of 3 years didn't ripen" report
 ./adjust wet rainless dry < empty > report
@@ -121,6 +159,8 @@ sed '9s/^./@/' dry | tr @ '\000' > zeroed
 refuses_forecast 'zeroed: line 9: has a zero byte' wet zeroed
 sed '7s/.*/abc/' rainless > unreadable
 refuses_forecast 'unreadable: line 7: expected 4 or 7 numbers' wet unreadable dry
+sed '90s/$/ tasseling/' rainless > misnamed
+refuses_forecast 'misnamed: line 90: expected 4 or 7 numbers' wet misnamed
 
 echo abc >> known
 refuses_forecast 'line 89: expected 4 or 7 numbers' dry

@@ -1,7 +1,9 @@
 // A small claims program. It reads a season from standard input, grows the field in maize.h, and
 // prints its condition and its losses. Each line is one day, and lines that begin with # are notes:
 //
-//     LOW_C HIGH_C RAIN_MM EVAPORATION_MM [LEAVES_% PLANTS_% GRAIN_%]
+//     LOW_C HIGH_C RAIN_MM EVAPORATION_MM [LEAVES_% PLANTS_% GRAIN_%] [STAGE]
+//
+// STAGE is the one that was seen in the field that day, as the report spells it.
 //
 // Given the names of other years' seasons, it forecasts instead. Those are outlooks of equal
 // weight, and its input is the days known so far.
@@ -21,6 +23,17 @@ enum { weather_columns = 4, all_columns = 7 };
 
 static const char blanks[] = " \t\r\n";
 
+// Returns the stage that the rest of a line names, if that's all that it has.
+static hailtwin_IntOrNone parse_stage(const char *rest) {
+  for (size_t i = 0; i < COUNT(maize_stage_names); i++) {
+    size_t length = strlen(maize_stage_names[i]);
+    if (strncmp(rest, maize_stage_names[i], length) != 0) continue;
+    if (rest[length + strspn(rest + length, blanks)] != '\0') continue;
+    return (hailtwin_IntOrNone){.is_some = true, .value = (int64_t)i};
+  }
+  return (hailtwin_IntOrNone){.is_some = false};
+}
+
 // This only makes sure that each number fits in an int64_t. The library checks their ranges.
 static bool parse_day(const char *line, hailtwin_Day *day) {
   static const double units[all_columns] = {
@@ -29,8 +42,11 @@ static bool parse_day(const char *line, hailtwin_Day *day) {
   };
   int64_t values[all_columns] = {0};
   size_t count = 0;
+  hailtwin_IntOrNone seen_stage = {.is_some = false};
 
   while (*(line += strspn(line, blanks)) != '\0') {
+    if (count == weather_columns || count == all_columns) seen_stage = parse_stage(line);
+    if (seen_stage.is_some) break;
     if (count == all_columns) return false;
     char *end;
     double value = strtod(line, &end) * units[count];
@@ -42,6 +58,7 @@ static bool parse_day(const char *line, hailtwin_Day *day) {
   *day = (hailtwin_Day){
       .weather = {.low = values[0], .high = values[1], .rain = values[2], .evaporation = values[3]},
       .hail = {.leaves = values[4], .plants = values[5], .grain = values[6]},
+      .seen_stage = seen_stage,
   };
   return count == weather_columns || count == all_columns;
 }
@@ -70,7 +87,9 @@ static bool read_days(FILE *file, const char *name, hailtwin_Day **days, size_t 
       }
       *days = larger;
     }
-    if (!parse_day(line, &(*days)[(*count)++])) problem = "expected 4 or 7 numbers";
+    if (!parse_day(line, &(*days)[(*count)++])) {
+      problem = "expected 4 or 7 numbers, and then at most a stage's name";
+    }
   }
 
   free(line);
@@ -80,8 +99,8 @@ static bool read_days(FILE *file, const char *name, hailtwin_Day **days, size_t 
   return problem == NULL;
 }
 
-// Reads a season's weather, which the caller frees, and leaves out its hail. Says why and returns
-// false if it can't.
+// Reads a season's weather, which the caller frees, and leaves out its hail and its sightings. Says
+// why and returns false if it can't.
 static bool read_outlook(const char *name, hailtwin_Outlook *outlook) {
   FILE *file = fopen(name, "r");
   if (file == NULL) {
