@@ -66,6 +66,9 @@ export fn assess(field: Field, crop: Crop, days: [Day]) -> Assessment fails NotR
   claim succeeds == ripens(crop, so_far.days)
   claim if succeeds { result == so_far }
   claim if succeeds { result.harvests.without_either == field.expected_harvest() }
+  claim if succeeds and season.is_hail_free(days) and season.is_never_short(result.days) {
+    result.harvests.actual == field.expected_harvest()
+  }
 
   assessment = assess_so_far(field, crop, days)
   warmth = assessment.days.last()?.warmth else 0
@@ -85,6 +88,11 @@ export fn assess_so_far(field: Field, crop: Crop, days: [Day]) -> Assessment {
   // The claims on `grow` are about these reports, and those on `cut_at` are about this soil.
   claim result.days == season.grow(result.soil, crop, days)
   claim result.soil == field.soil.cut_at(crop.deepest_roots())
+
+  // A day's stage, whose charts judge its storm, is the one that was seen.
+  claim every i, day in days {
+    if day.seen_stage is some(seen) { result.days[i].stage == seen }
+  }
 
   // Each harvest is its own twin's, as that twin stood on the last day.
   claim field.yields(at_end.actual, harvests.actual)

@@ -6,15 +6,19 @@ import ./src/crop { Crop }
 import ./src/hail { Chart, Charts, Damage }
 import ./src/outlook { Outlook, max_outlooks }
 import ./src/plot { Condition }
-import ./src/season { Day, DayReport, carried_on, eve_of, grow, is_hail_free, is_never_short }
+import ./src/season {
+  Day, DayReport, carried_on, eve_of, grow, is_hail_free, is_never_short, sightings_can_be_right,
+  warmth_by,
+}
 import ./src/soil { Soil }
 import ./src/units { Share, portion, whole }
 import ./src/weather { Weather }
 
-// The undamaged twins are what a season with the same weather and no hail would have grown, so the
-// hail loss is the gap between the two seasons' harvests.
+// The undamaged twins are what a season with the same weather and sightings and no hail would have
+// grown, so the hail loss is the gap between the two seasons' harvests.
 pub proof fn the_twin_is_a_season_without_hail(field: Field, crop: Crop, days: [Day], calm: [Day]) {
-  require is_hail_free(calm) and has_same_weather(days, calm)
+  require is_hail_free(calm) and has_same_weather_and_sightings(days, calm)
+  require sightings_can_be_right(crop, days) and sightings_can_be_right(crop, calm)
 
   spec stormy = assess_so_far(field, crop, days)
   spec spared = assess_so_far(field, crop, calm)
@@ -35,8 +39,10 @@ pub proof fn the_twin_is_a_season_without_hail(field: Field, crop: Crop, days: [
   }
 }
 
-spec fn has_same_weather(days: [Day], others: [Day]) -> Bool {
-  days.size == others.size and every i in 0..days.size { days[i].weather == others[i].weather }
+spec fn has_same_weather_and_sightings(days: [Day], others: [Day]) -> Bool {
+  days.size == others.size and every i, day in days {
+    day.weather == others[i].weather and day.seen_stage == others[i].seen_stage
+  }
 }
 
 spec fn agree(one: DayReport, other: DayReport) -> Bool {
@@ -46,7 +52,8 @@ spec fn agree(one: DayReport, other: DayReport) -> Bool {
 }
 
 proof fn hail_never_reaches_the_twins(soil: Soil, crop: Crop, days: [Day], others: [Day], n: Size) {
-  require has_same_weather(days, others) and n <= days.size
+  require has_same_weather_and_sightings(days, others) and n <= days.size
+  require sightings_can_be_right(crop, days) and sightings_can_be_right(crop, others)
   claim agree(eve_of(n, grow(soil, crop, days), soil), eve_of(n, grow(soil, crop, others), soil))
 
   if n > 0 {
@@ -54,8 +61,8 @@ proof fn hail_never_reaches_the_twins(soil: Soil, crop: Crop, days: [Day], other
   }
 }
 
-// The watered twin gives what the field would have given in any season that had the same warmth and
-// hail and never left it short, whatever that season's rain, evaporation and soil.
+// The watered twin gives what the field would have given in any season that had the same warmth,
+// sightings and hail and never left it short, whatever that season's rain, evaporation and soil.
 pub proof fn the_watered_twin_is_a_season_without_drought(
   field: Field,
   crop: Crop,
@@ -64,6 +71,7 @@ pub proof fn the_watered_twin_is_a_season_without_drought(
   wet_days: [Day],
 ) {
   require has_same_warmth_and_hail(days, wet_days)
+  require sightings_can_be_right(crop, days) and sightings_can_be_right(crop, wet_days)
 
   spec dry = assess_so_far(field, crop, days)
   spec wet = assess_so_far(Field { ..field, soil: wet_soil }, crop, wet_days)
@@ -77,6 +85,7 @@ spec fn has_same_warmth_and_hail(days: [Day], others: [Day]) -> Bool {
   days.size == others.size and every i, day in days {
     day.weather.low == others[i].weather.low
       and day.weather.high == others[i].weather.high
+      and day.seen_stage == others[i].seen_stage
       and day.hail == others[i].hail
   }
 }
@@ -98,6 +107,7 @@ proof fn water_never_reaches_the_watered_twin(
   n: Size,
 ) {
   require has_same_warmth_and_hail(days, others) and n <= days.size
+  require sightings_can_be_right(crop, days) and sightings_can_be_right(crop, others)
 
   spec one = eve_of(n, grow(soil, crop, days), soil)
   spec other = eve_of(n, grow(other_soil, crop, others), other_soil)
@@ -121,7 +131,12 @@ pub fn an_outlook_is_a_whole_season(
   days: [Day],
 ) -> ProofOnly<Bool> {
   proved require i < outlooks.size <= max_outlooks and is_joined(days, known, outlooks[i].weather)
+  proved require sightings_can_be_right(crop, known)
   claim result
+
+  prove every n in 0..=known.size { warmth_by(n, crop, days) == warmth_by(n, crop, known) } by {
+    later_days_leave_the_warmth_alone(crop, known, days, n)
+  }
 
   season = assess_so_far(field, crop, days)
   proof finishing_is_growing(season.soil, crop, known, outlooks[i].weather, days, days.size)
@@ -148,11 +163,23 @@ pub fn an_outlook_is_a_whole_season(
   )
 }
 
-// Says that `days` is the known days, and then the rest of the year's weather with no hail.
+// Says that `days` is the known days, and then the rest of the year's weather with no hail and no
+// sightings.
 spec fn is_joined(days: [Day], known: [Day], year: [Weather]) -> Bool {
   days.size == max(known.size, year.size) and every i, day in days {
-    if i < known.size { day == known[i] } else { day.weather == year[i] and day.hail.is_none() }
+    if i < known.size { day == known[i] } else { day == Day { weather: year[i] } }
   }
+}
+
+spec fn begins_with(days: [Day], known: [Day]) -> Bool {
+  known.size <= days.size and every i, day in known { days[i] == day }
+}
+
+proof fn later_days_leave_the_warmth_alone(crop: Crop, known: [Day], days: [Day], n: Size) {
+  require begins_with(days, known) and n <= known.size
+  claim warmth_by(n, crop, days) == warmth_by(n, crop, known)
+
+  if n > 0 { later_days_leave_the_warmth_alone(crop, known, days, n - 1) }
 }
 
 proof fn finishing_is_growing(
@@ -164,6 +191,7 @@ proof fn finishing_is_growing(
   n: Size,
 ) {
   require is_joined(days, known, year) and n <= days.size
+  require sightings_can_be_right(crop, known) and sightings_can_be_right(crop, days)
   claim carried_on(n, soil, crop, grow(soil, crop, known), year)
     == eve_of(n, grow(soil, crop, days), soil)
 
@@ -182,7 +210,7 @@ pub proof fn several_storms_do_the_harm_of_one(
   last: Size,
   one: Damage,
 ) {
-  require first <= last < days.size and one.grain == 0
+  require first <= last < days.size and one.grain == 0 and sightings_can_be_right(crop, days)
 
   spec assessment = assess_so_far(field, crop, days)
   spec before = before_hail(first, assessment.days, assessment.soil, crop, days)
@@ -213,9 +241,10 @@ spec fn before_hail(
   require i < days.size
     and reports.size == days.size
     and eve_of(i, reports, soil).is_sound(soil, crop)
+    and crop.can_be_seen(eve_of(i, reports, soil).warmth, days[i].seen_stage)
 
   eve = eve_of(i, reports, soil)
-  growth = crop.growth(eve.warmth, days[i].weather)
+  growth = crop.growth(eve.warmth, days[i].weather, days[i].seen_stage)
   eve.twins.without_drought.grown(soil, crop, days[i].weather, growth, :watered)
 }
 
@@ -229,7 +258,8 @@ spec fn is_one_spell(
   crop: Crop,
   days: [Day],
 ) -> Bool {
-  require first <= last < days.size and reports == grow(soil, crop, days)
+  require first <= last < days.size and sightings_can_be_right(crop, days)
+  require reports == grow(soil, crop, days)
 
   (every i in first..=last {
     reports[i].stage == reports[first].stage and days[i].hail.grain == 0
@@ -278,7 +308,7 @@ proof fn a_spell_is_charged_from_end_to_end(
   first: Size,
   last: Size,
 ) {
-  require first <= last < days.size
+  require first <= last < days.size and sightings_can_be_right(crop, days)
   require is_one_spell(first, last, grow(soil, crop, days), soil, crop, days)
 
   spec reports = grow(soil, crop, days)

@@ -43,8 +43,16 @@ pub data Ending { last: DayReport, ripened_on: Size? }
 
 // Says whether each stage that was seen is in the table, and no earlier than the day before's.
 pub fn sightings_can_be_right(crop: Crop, days: [Day]) -> Bool {
+  claim result
+    == every i, day in days { crop.can_be_seen(warmth_by(i, crop, days), day.seen_stage) }
+
   var warmth: Warmth = 0
-  for day in days {
+  for today, day in days {
+    invariant warmth == warmth_by(today, crop, days)
+    invariant every i in 0..today {
+      crop.can_be_seen(warmth_by(i, crop, days), days[i].seen_stage)
+    }
+
     if not crop.can_be_seen(warmth, day.seen_stage) { return false }
     warmth = crop.warmth_after(warmth, day.weather, day.seen_stage)
   }
@@ -58,6 +66,7 @@ pub fn grow(soil: Soil, crop: Crop, days: [Day]) -> List<DayReport> {
   claim result.size == days.size
   claim every report in result { report.is_sound(soil, crop) }
   claim every report in result { report.warmth <= eve_of(result.size, result, soil).warmth }
+  claim every i in 0..=days.size { eve_of(i, result, soil).warmth == warmth_by(i, crop, days) }
   claim every i, report in result { report.follows(eve_of(i, result, soil), days[i], soil, crop) }
   claim every i, report in result {
     report.is_grown_from(eve_of(i, result, soil), days[i], soil, crop)
@@ -74,7 +83,7 @@ pub fn grow(soil: Soil, crop: Crop, days: [Day]) -> List<DayReport> {
   var reports = List<DayReport>(), latest = DayReport.at_sowing(soil)
   for today, day in days {
     invariant reports.size == today and latest == eve_of(today, reports, soil)
-    invariant latest.is_sound(soil, crop)
+    invariant latest.is_sound(soil, crop) and latest.warmth == warmth_by(today, crop, days)
 
     // Twins that are alike take the same step, so only hail can part them.
     invariant if is_hail_free(days[..today]) { hail_changed_nothing(latest.twins) }
@@ -167,6 +176,19 @@ pub spec fn eve_of(i: Int, reports: [DayReport], soil: Soil) -> DayReport {
   if i == 0 { DayReport.at_sowing(soil) } else { reports[i - 1] }
 }
 
+// Returns the warmth after `n` days. It stands still on a day whose sighting can't be right.
+pub spec fn warmth_by(n: Int, crop: Crop, days: [Day]) -> Warmth {
+  require 0 <= n <= days.size
+  decreases n
+  claim result <= crop.ripe_at()
+
+  if n == 0 { return 0 }
+  before = warmth_by(n - 1, crop, days)
+  day = days[n - 1]
+  if not crop.can_be_seen(before, day.seen_stage) { return before }
+  crop.warmth_after(before, day.weather, day.seen_stage)
+}
+
 // Returns how things stand after `n` days, which are the known ones and then the year's.
 pub spec fn carried_on(
   n: Int,
@@ -213,6 +235,7 @@ pub spec fn got_all_it_needed(reports: [DayReport], days: [Day], soil: Soil, cro
   reports.size == days.size and every i, report in reports {
     eve = eve_of(i, reports, soil)
     eve.warmth <= crop.ripe_at()
+      and crop.can_be_seen(eve.warmth, days[i].seen_stage)
       and report.twins.actual.flows.uptake == need_of(eve.twins.actual, eve, days[i], crop)
   }
 }
@@ -257,8 +280,10 @@ spec fn all_of(twins: Twins<Condition>) -> [Condition; 4] {
 
 // How every day's report relates to the one before it.
 pub spec fn DayReport.follows(self, eve: DayReport, day: Day, soil: Soil, crop: Crop) -> Bool {
-  @warmth == crop.warmth_after(eve.warmth, day.weather, day.seen_stage)
+  crop.can_be_seen(eve.warmth, day.seen_stage)
+    and @warmth == crop.warmth_after(eve.warmth, day.weather, day.seen_stage)
     and @stage >= eve.stage
+    and (day.seen_stage is none or day.seen_stage == @stage)
     and is_charged(@hail_harm, @twins, eve.twins)
     and is_watered(@twins, eve, day, crop)
     and twin_follows(@twins.actual, eve.twins.actual, day, soil, crop, @stage)
