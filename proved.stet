@@ -120,6 +120,97 @@ proof fn water_never_reaches_the_watered_twin(
   }
 }
 
+// A season with no sightings is never refused for them. Adding ones that agree with its warmth
+// isn't refused either, and changes no answer.
+pub proof fn agreeing_sightings_change_nothing(
+  field: Field,
+  crop: Crop,
+  unseen: [Day],
+  days: [Day],
+) {
+  require every day in unseen { day.seen_stage is none }
+
+  claim sightings_can_be_right(crop, unseen)
+  claim if only_adds_agreeing_sightings(days, unseen, assess_so_far(field, crop, unseen).days) {
+    sightings_can_be_right(crop, days)
+      and assess_so_far(field, crop, days) == assess_so_far(field, crop, unseen)
+  }
+
+  plain = assess_so_far(field, crop, unseen)
+  if only_adds_agreeing_sightings(days, unseen, plain.days) {
+    prove every n in 0..=days.size { warmth_by(n, crop, days) == warmth_by(n, crop, unseen) } by {
+      agreeing_sightings_move_no_warmth(plain.soil, crop, unseen, days, n)
+    }
+
+    prove sightings_can_be_right(crop, days)
+    prove every i in 0..days.size { grow(plain.soil, crop, days)[i] == plain.days[i] } by {
+      the_same_warmth_grows_the_same(plain.soil, crop, unseen, days, i + 1)
+    }
+  }
+}
+
+// Says that `days` is the `unseen` ones, some of them with the stage that their report gave.
+spec fn only_adds_agreeing_sightings(days: [Day], unseen: [Day], reports: [DayReport]) -> Bool {
+  days.size == unseen.size and reports.size == unseen.size and every i, day in days {
+    unseen[i] == Day { ..day, seen_stage: none }
+      and (day.seen_stage is none or day.seen_stage == reports[i].stage)
+  }
+}
+
+proof fn agreeing_sightings_move_no_warmth(
+  soil: Soil,
+  crop: Crop,
+  unseen: [Day],
+  days: [Day],
+  n: Size,
+) {
+  require sightings_can_be_right(crop, unseen) and n <= days.size
+  require only_adds_agreeing_sightings(days, unseen, grow(soil, crop, unseen))
+  claim warmth_by(n, crop, days) == warmth_by(n, crop, unseen)
+
+  if n > 0 {
+    agreeing_sightings_move_no_warmth(soil, crop, unseen, days, n - 1)
+  }
+}
+
+proof fn the_same_warmth_grows_the_same(
+  soil: Soil,
+  crop: Crop,
+  unseen: [Day],
+  days: [Day],
+  n: Size,
+) {
+  require sightings_can_be_right(crop, unseen) and sightings_can_be_right(crop, days)
+  require only_adds_agreeing_sightings(days, unseen, grow(soil, crop, unseen)) and n <= days.size
+  claim eve_of(n, grow(soil, crop, days), soil) == eve_of(n, grow(soil, crop, unseen), soil)
+
+  if n > 0 {
+    the_same_warmth_grows_the_same(soil, crop, unseen, days, n - 1)
+  }
+}
+
+// One more day is refused just if the stage seen on it isn't in the table, or is earlier than the
+// one that was reported for the day before.
+pub proof fn only_impossible_sightings_are_refused(
+  field: Field,
+  crop: Crop,
+  known: [Day],
+  days: [Day],
+) {
+  require sightings_can_be_right(crop, known)
+  require days.size == known.size + 1 and begins_with(days, known)
+
+  spec so_far = assess_so_far(field, crop, known)
+  spec eve = eve_of(known.size, so_far.days, so_far.soil)
+
+  claim sightings_can_be_right(crop, days)
+    == if days[known.size].seen_stage is some(seen) { eve.stage <= seen < crop.stages.size }
+
+  prove every n in 0..=known.size { warmth_by(n, crop, days) == warmth_by(n, crop, known) } by {
+    later_days_leave_the_warmth_alone(crop, known, days, n)
+  }
+}
+
 // An outlook ends just as an assessment of the known days followed by its remaining ones does,
 // whatever other outlooks are given. If that crop ripens, the forecast doesn't fail.
 pub fn an_outlook_is_a_whole_season(
