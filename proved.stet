@@ -206,9 +206,11 @@ pub proof fn only_impossible_sightings_are_refused(
   claim sightings_can_be_right(crop, days)
     == if days[known.size].seen_stage is some(seen) { eve.stage <= seen < crop.stages.size }
 
-  prove every n in 0..=known.size { warmth_by(n, crop, days) == warmth_by(n, crop, known) } by {
-    later_days_leave_the_warmth_alone(crop, known, days, n)
-  }
+  prove every n in 0..=known.size { warmth_by(n, crop, days) == warmth_by(n, crop, known) }
+}
+
+spec fn begins_with(days: [Day], known: [Day]) -> Bool {
+  known.size <= days.size and every i, day in known { days[i] == day }
 }
 
 // An outlook ends just as an assessment of the known days followed by its remaining ones does,
@@ -224,10 +226,6 @@ pub fn an_outlook_is_a_whole_season(
   proved require i < outlooks.size <= max_outlooks and is_joined(days, known, outlooks[i].weather)
   proved require sightings_can_be_right(crop, known)
   claim result
-
-  prove every n in 0..=known.size { warmth_by(n, crop, days) == warmth_by(n, crop, known) } by {
-    later_days_leave_the_warmth_alone(crop, known, days, n)
-  }
 
   season = assess_so_far(field, crop, days)
   proof finishing_is_growing(season.soil, crop, known, outlooks[i].weather, days, days.size)
@@ -260,17 +258,6 @@ spec fn is_joined(days: [Day], known: [Day], year: [Weather]) -> Bool {
   days.size == max(known.size, year.size) and every i, day in days {
     if i < known.size { day == known[i] } else { day == Day { weather: year[i] } }
   }
-}
-
-spec fn begins_with(days: [Day], known: [Day]) -> Bool {
-  known.size <= days.size and every i, day in known { days[i] == day }
-}
-
-proof fn later_days_leave_the_warmth_alone(crop: Crop, known: [Day], days: [Day], n: Size) {
-  require begins_with(days, known) and n <= known.size
-  claim warmth_by(n, crop, days) == warmth_by(n, crop, known)
-
-  if n > 0 { later_days_leave_the_warmth_alone(crop, known, days, n - 1) }
 }
 
 proof fn finishing_is_growing(

@@ -49,9 +49,6 @@ pub fn sightings_can_be_right(crop: Crop, days: [Day]) -> Bool {
   var warmth: Warmth = 0
   for today, day in days {
     invariant warmth == warmth_by(today, crop, days)
-    invariant every i in 0..today {
-      crop.can_be_seen(warmth_by(i, crop, days), days[i].seen_stage)
-    }
 
     if not crop.can_be_seen(warmth, day.seen_stage) { return false }
     warmth = crop.warmth_after(warmth, day.weather, day.seen_stage)
