@@ -26,11 +26,41 @@ The **hail** loss is what the field would have gained without the hail, in the s
 **shared** remainder is what either would have taken without the other. The hail loss is negative if
 a storm saved more water than it did harm, and the remainder can be negative too.
 
+## Give the stage that was seen
+
+The crop is often a few days off what the station's warmth says. Any day can carry a **sighting**,
+the stage that was seen in the field that day. For the sample caller, end the day's line with the
+stage's name. This says that the crop was already silking on day 60, which is line 62:
+
+    sed '62s/$/ silking/' hosts/c/dry-summer.txt | dist/adjust
+
+The storm on day 76 then falls in filling, and takes 13.8% for good instead of 23.4%:
+
+    Harvest                        61575 kg
+      without the hail             87496 kg
+      without the dry weather      84108 kg
+      without either              132000 kg
+    Loss                           70425 kg
+      to hail                      25921 kg
+      to dry weather               22533 kg
+      shared                       21971 kg
+
+- That day, all four twins are in the stage that was seen, and its charts judge any storm.
+- If the warmth agrees, nothing changes. Otherwise it ends the day at the nearest figure in that
+  stage, and later days add to that. Earlier days stay as they were.
+- Cover, roots and earned yield follow the warmth. Regrowth and a shortage's lasting harm are at the
+  seen stage's rates, but only for the degree-days that the day's weather gave.
+- A stage that the table doesn't have is refused.
+- **A stage that's earlier than the day before's is refused too,** since a crop never goes back. If
+  the crop is behind the warmth, give its stage on each day from the one on which the warmth would
+  have left it. The sample is silking from day 71, so for stretching on day 72, give it on both.
+  The crop then ripens later, and may need more days.
+
 ## Forecast before harvest
 
-Ten days after that storm, hail has only cost 16,467 kg so far. To say what the claim will come to,
-finish the season in the weather of other years, which are called outlooks. This makes up a wet year
-and a rainless one, and gives them with the dry one, when 86 days are known:
+Ten days after the sample's storm, hail has only cost 16,467 kg so far. To say what the claim will
+come to, finish the season in the weather of other years, which are called outlooks. This makes up a
+wet year and a rainless one, and gives them with the dry one, when 86 days are known:
 
     head -n 88 hosts/c/dry-summer.txt > dist/so-far.txt
     awk '!/^#/ { print $1, $2, 20, $4 }' hosts/c/dry-summer.txt > dist/wet.txt
@@ -54,7 +84,8 @@ That prints the known days, and then:
     High hail loss                 52176 kg  dist/wet.txt
     0 of 3 years didn't ripen
 
-- **A forecast assumes no more hail.** Any hail in the other years' files is ignored.
+- **A forecast assumes no more hail.** Any hail or sighting in the other years' files is ignored.
+  Sightings on the known days count.
 - **An outlook should run to the last day that the crop could stand in the field.** One that's cut
   short counts as unripe, with only what the crop had earned, both in the mean and in the range.
 - Each outlook starts at the same sowing date, and as many of its days are skipped as are known. So
@@ -76,7 +107,8 @@ Those tables are made up, so use your own. dist/c/hailtwin.h describes every fie
 | `hailtwin_forecast(&field, &crop, known, outlooks)` | The known days' conditions, each outlook's outcome, the expected settlement, the unripe weight and the range, or `NotRipe` if the crop ripens in no outlook |
 
 - `days` runs from sowing to harvest. Each has its weather, and its hail damage, which is zero on
-  most days.
+  most days. For a sighting, set its `seen_stage` to `{.is_some = true, .value = 3}`, with an index
+  into the crop's stages, from 0. Left zero, it means that nothing was seen.
 - A forecast takes 1 to 1,000 outlooks, each with a weight from 1 to 1,000. Its `low`, `middle` and
   `high` are indexes into `outcomes`, from 0. An outcome's `ripened_on` counts sowing as day 1.
 - Fill in any missing readings first. Every call refuses a day with more than 40 mm of evaporation
@@ -89,16 +121,16 @@ Those tables are made up, so use your own. dist/c/hailtwin.h describes every fie
   which goes on below the crop's deepest roots is cut in two there, so there may be one more.
 - Every number is an integer. Multiply by `hailtwin_percent`, `hailtwin_degree` (Celsius, or
   degree-days) or `hailtwin_millimeter`. Areas are in square meters, and yields in kg per hectare.
-- **Call inside `hailtwin_TRY`.** A number that's out of range or a table that's out of order then
-  gives a status, and `hailtwin_stopped()` names the rule. Its heap is then lost, with any earlier
-  results in it. Outside `hailtwin_TRY`, they abort the process.
+- **Call inside `hailtwin_TRY`.** A number that's out of range, a table that's out of order or a
+  sighting that can't be right then gives a status, and `hailtwin_stopped()` names the rule. Its
+  heap is then lost, with any earlier results in it. Outside `hailtwin_TRY`, they abort the process.
 - Free a result with `hailtwin_free_heap`, or if it had no heap, with `hailtwin_drop_Assessment` or
   `hailtwin_drop_Forecast`.
 - The library keeps no state, so threads can share tables, each with its own heap.
 
 ## How a day goes
 
-1. The day's degree-days move the crop through its stages.
+1. The day's degree-days move the crop through its stages, unless a sighting overrules them.
 2. Rain runs off, or fills the soil from the top and drains from the bottom. Roots drink from the
    layers that they've reached, and then the sun dries the bare part of the top layer.
 3. The crop earns its table's yield for the day, scaled by its leaves and its water supply. A
@@ -118,16 +150,22 @@ All of this holds for every input that the library accepts.
 **The twins**
 - The field and its undamaged twin are identical until the first day with damage, and so are the
   two watered twins.
-- On every day, and at harvest, the undamaged twin is the field that the same weather would have
-  grown with no hail.
+- On every day, and at harvest, the undamaged twin is the field that the same weather and sightings
+  would have grown with no hail.
 - The harvest without the dry weather is what the field would have given in any season with the
-  same temperatures and hail that never left it short.
+  same temperatures, sightings and hail that never left it short.
 
 **Stages and storms**
-- A day's warmth is its degree-days, rounded down to a hundredth. Its stage is the one that the
-  accumulated warmth has reached, and is never an earlier one than the day before's.
-- A storm's lasting harm comes from that stage's charts, read along the straight line between their
-  points. Each kind of damage takes its share of what the others left, to within a billionth.
+- A day with no sighting adds its degree-days, rounded down to a hundredth, until the crop is ripe.
+  A day's stage is the one that the accumulated warmth has reached, and is never an earlier one than
+  the day before's.
+- A day with a sighting is in the stage that was seen, at the warmth in that stage that's nearest to
+  what its weather would have brought it to.
+- A season whose sightings all agree with the warmth is accepted, and its assessment is exactly that
+  of the same season without them.
+- A sighting is refused just if the table has no such stage, or the day before was in a later one.
+- A storm's lasting harm comes from its day's stage's charts, read along the straight line between
+  their points. Each kind of damage takes its share of what the others left, to within a billionth.
 - For leaves and for plants, that share is (A − B) / (100% − B), rounded down to a billionth. B and A
   are the chart's readings for what the watered twin was missing after the day's growth, just before
   the storm and just after it. It's nothing if no more went missing, and otherwise everything if B
@@ -169,8 +207,8 @@ All of this holds for every input that the library accepts.
   got all the water that it needed each day, and so also if there was no evaporation.
 - The total and the dry-weather loss are never negative, and neither cause is charged more than the
   total.
-- With neither cause, a ripe field gives its expected yield. `hailtwin_assess` fails only if the
-  crop isn't ripe, and always does then.
+- With neither cause, a ripe field gives its expected yield, whatever was seen. `hailtwin_assess`
+  fails only if the crop isn't ripe, and always does then.
 
 **Forecasts**
 - Each outlook's harvests and losses are exactly those from assessing the known days followed by its
@@ -200,11 +238,12 @@ The proofs stop short of these amounts:
 - Cover, root depth and yield between the ends of the crop's stages. At the ends, they're proved to
   be the table's.
 - How far missing leaves and a shortage slow growth, how much harm a shortage does, and how fast
-  leaves regrow.
+  leaves regrow. That includes which degree-days count for the last two on a day with a sighting.
 - The two figures in `NotRipe`, from an assessment or a forecast.
 
 They're compared with cases worked by hand. All but the last are also compared with a plain
-floating-point version, on generated seasons of up to 120 days, 5 layers and 6 stages:
+floating-point version, on generated seasons of up to 120 days, 5 layers and 6 stages, with and
+without sightings:
 
 | Compared | Over a whole season | A day at a time, from the library's day before |
 |-|-|-|
@@ -225,4 +264,4 @@ hosts/c/test_forecasts.c.
 The plain version follows the same rules as the library, so it can't show that they suit a real
 field. None of it has been compared with real harvests.
 
-Ranges and tables are checked at run time, on every call.
+Ranges, tables and sightings are checked at run time, on every call.

@@ -96,6 +96,11 @@ cp $season "$work/hosts/c"
 sed -n '/^FORECAST/,$p' "$work/report" | grep . > "$work/printed"
 tail -n +5 "$work/shown" | diff - "$work/printed"
 
+# So does its sighting, which has one command.
+sed -n '/^## Give the stage/,/^## Forecast/s/^    //p' README.md > "$work/shown"
+(cd "$work" && head -n 1 shown | sh -e | sed -n '/^Harvest/,$p' > printed)
+tail -n +2 "$work/shown" | diff - "$work/printed"
+
 # The other forecasts are run in the work folder, so that reports have only the files' own names.
 expected=$PWD/hosts/c/forecast.expected
 cp $season "$work/dry"
