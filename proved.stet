@@ -227,6 +227,11 @@ pub fn an_outlook_is_a_whole_season(
   proved require sightings_can_be_right(crop, known)
   claim result
 
+  // The whole season isn't refused either, so there's always an assessment to compare with.
+  prove sightings_can_be_right(crop, days) by {
+    prove every n in 0..=known.size { warmth_by(n, crop, days) == warmth_by(n, crop, known) }
+  }
+
   season = assess_so_far(field, crop, days)
   proof finishing_is_growing(season.soil, crop, known, outlooks[i].weather, days, days.size)
   ahead = forecast(field, crop, known, outlooks) catch _ {
