@@ -37,8 +37,8 @@
 - A day's degree-days are the mean of its low and its high, each held between the crop's base and
   top temperatures, less the base. They're rounded down to a hundredth each day.
 - A day that crosses into a new stage takes that stage's rates of regrowth and drought harm.
-- A storm is judged at the stage reached at the end of its day, after that day's warmth, sighting and
-  growth.
+- A storm is judged at the stage reached at the end of its day, after that day's warmth, sighting
+  and growth.
 - Charts hold only lasting harm. The growth that's missed while leaves are gone is simulated, so a
   chart that included it would count it twice.
 - A ripe crop stops growing and drinking. Hail still harms it, by the last stage's charts.
@@ -74,17 +74,18 @@
 
 ## Other rules of a sighting
 - Any day of an assessment, or known day of a forecast, may have one. It holds for all four twins.
-- If the warmth wouldn't have put the crop in the stage that was seen, it ends the day at the nearest
-  figure in that stage, and later days add to that. Going ahead, that's where the stage begins.
-  Holding back, it's a hundredth of a degree-day before the stage ends.
+- If the warmth wouldn't have put the crop in the stage that was seen, it ends the day at the
+  nearest figure in that stage, and later days add to that. Going ahead, that's where the stage
+  begins. Holding back, it's a hundredth of a degree-day before the stage ends.
 - Seeing the last stage neither ripens a crop nor keeps it from ripening.
 - Cover, roots and earned yield follow the warmth. Regrowth and a shortage's lasting harm are at the
   seen stage's rates, for the degree-days that the weather gave. That's all of them on a day that's
   held back, and none of those that a sighting adds.
 - It's refused if the table has no such stage, or if the crop was in a later one the day before,
   whether by its warmth or by another sighting.
-- In the sample caller, it's a stage's name, spelled as in the report, after a line's 4 or 7 numbers.
-  Any other word makes the line unreadable, even in an outlook's file, where a name is ignored.
+- In the sample caller, it's a stage's name, as the report spells it, after a line's 4 or 7
+  numbers. A name in an outlook's file is ignored. Any other word makes a line unreadable, even
+  there.
 
 ## Other rules of a forecast
 - It takes 1 to 1,000 outlooks, each with a weight from 1 to 1,000. Anything out of range is refused,
