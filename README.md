@@ -145,11 +145,12 @@ lasting harm.
 
 ## What's proved
 
-All of this holds for every input that the library accepts.
+All of this holds for every input that the library accepts. It grows four twins: the **field** as it
+was, its **undamaged twin** with no hail, and a **watered** copy of each, which never goes short.
 
 **The twins**
-- The field and its undamaged twin are identical until the first day with damage, and so are the
-  two watered twins.
+- The field and its undamaged twin are identical until the first day with damage, and so are their
+  watered copies.
 - On every day, and at harvest, the undamaged twin is the field that the same weather and sightings
   would have grown with no hail.
 - The harvest without the dry weather is what the field would have given in any season with the
@@ -159,23 +160,28 @@ All of this holds for every input that the library accepts.
 - A day with no sighting adds its degree-days, rounded down to a hundredth, until the crop is ripe.
   A day's stage is the one that the accumulated warmth has reached, and is never an earlier one than
   the day before's.
-- A day with a sighting is in the stage that was seen, at the warmth in that stage that's nearest to
-  what its weather would have brought it to.
+- A day with a sighting is in the stage that was seen. If the weather would have left the warmth
+  outside that stage, it moves to the nearest figure inside.
 - A season whose sightings all agree with the warmth is accepted, and its assessment is exactly that
   of the same season without them.
-- A sighting is refused just if the table has no such stage, or the day before was in a later one.
+- A sighting is refused if the table has no such stage, or if the crop was in a later one the day
+  before. Any other is accepted.
 - A storm's lasting harm comes from its day's stage's charts, read along the straight line between
   their points. Each kind of damage takes its share of what the others left, to within a billionth.
-- For leaves and for plants, that share is (A − B) / (100% − B), rounded down to a billionth. B and A
-  are the chart's readings for what the watered twin was missing after the day's growth, just before
-  the storm and just after it. It's nothing if no more went missing, and otherwise everything if B
-  was 100%. Grain is read afresh.
-- Within one stage, with no regrowth between them, several storms do the same lasting harm to leaves
-  and plants as one storm that leaves as much standing, to within 8 billionths for each day after
-  the first. That's proved of what the watered twin keeps, for storms that take no grain.
-- A storm takes just its shares of the leaves, the plants, their ground and the harvest, from both
-  damaged twins. Its share of the ground is what the plant chart charged. So killed plants never
-  bare more of the ground than hail has taken of the harvest, and a dead crop fills none.
+- A storm is charged only for the leaves and plants that it adds to those already missing. Each
+  chart is read at what's missing just before the storm (B) and just after it (A), and takes
+  (A − B) / (100% − B) of the harvest that's left, rounded down to a billionth. If B is already
+  100%, any more damage takes it all. The grain chart is read afresh for each storm.
+- What's missing is counted in the field's watered copy, after the day's growth. In a drought, that
+  copy may have regrown leaves that the field hasn't.
+- Within one stage, several storms that take no grain do the same lasting harm as one storm that
+  leaves as much standing, to within 8 billionths for each day after the first. That's proved for
+  the field's watered copy, and only if that copy regrew no leaves between the storms. So it may not
+  hold for a field that was just too dry to regrow any.
+- A storm takes the same shares from the field and from its watered copy: of the leaves, the plants,
+  the ground that they fill, and the harvest. It changes nothing else.
+- Killed plants bare the share of the ground that their chart charged. That's never more than hail
+  has taken of the harvest. A dead crop fills no ground.
 - Leaves never increase on a day whose stage forbids regrowth, and dead plants never come back. A
   field with no plants left grows no leaves, and earns no more yield.
 
@@ -190,19 +196,19 @@ All of this holds for every input that the library accepts.
   loses more to the sun than the day's evaporation.
 - Roots take no water from below the deepest that the crop's table gives them. Cutting a layer
   there doesn't change what the soil is made of at any depth.
-- The water supply of the field and of its undamaged twin is what the roots took over what the crop
-  needed, to within a micrometer of water. It's 100% just when they took all of it, or none was
-  needed, as by a ripe crop. Bare plants need only a micrometer, so for them that's all it says.
-- That need is the day's evaporation, times the crop's thirst, times its table's cover, times the
-  shares of its leaves and its ground that are left, to within two micrometers. A living crop needs
-  at least a micrometer, unless the evaporation, the thirst or the table's cover is 0, or it's ripe.
-  A dead one needs none.
+- A crop's daily need is the evaporation, times its thirst, times its table's cover, times the
+  shares of its leaves and its ground that are left, to within two micrometers. It needs none if
+  it's ripe or dead, or if the evaporation, the thirst or the table's cover is 0. Otherwise it needs
+  at least a micrometer, even with no leaves.
+- In the field and its undamaged twin, the water supply is the share of that need that the roots
+  took, to within a micrometer of water. It's 100% if they took it all or none was needed, and
+  otherwise less. For plants with no leaves, it's only proved whether the supply is 100% or less.
 
 **Harvests and losses**
 - Each harvest is the expected yield, times the shares that its own twin had earned and kept on the
   last day, rounded down once to a kilogram.
 - The hail loss, the dry-weather loss and the remainder add up to the total, in whole kilograms. The
-  first two and the total are each the gap between the field's harvest and one twin's.
+  first two are what the field would have gained without that cause, and the total without both.
 - With no hail, the hail loss and the remainder are 0. The dry-weather loss is 0 if the field's crop
   got all the water that it needed each day, and so also if there was no evaporation.
 - The total and the dry-weather loss are never negative, and neither cause is charged more than the
@@ -213,7 +219,7 @@ All of this holds for every input that the library accepts.
 **Forecasts**
 - Each outlook's harvests and losses are exactly those from assessing the known days followed by its
   remaining days, whatever other outlooks are given. Its day of ripening is the first on which that
-  season's crop is ripe, and it has none just if there's no such day.
+  season's crop is ripe. It has none only if that crop never ripens.
 - The soil and the daily conditions are those from assessing the known days.
 - A forecast fails only if the crop ripens in no outlook, and always does then. The unripe weight is
   that of the outlooks in which it didn't.
@@ -222,9 +228,8 @@ All of this holds for every input that the library accepts.
 - The expected losses come from those four as a finished season's do, and add up to the kilogram.
   The dry-weather loss is never negative, and is 0 if it's 0 in every outlook. With no hail in the
   known days, the hail loss and the remainder are 0.
-- The outlooks that come before the low one, by hail loss and then in the order given, have less than
-  10% of the weight, and with it they have at least that. So it is for the middle one at 50%, and the
-  high one at 90%.
+- Going up by hail loss, with ties in the order given, the low, the middle and the high outlook are
+  the first at which the weights so far reach 10%, 50% and 90% of the total.
 
 Nothing overflows or indexes out of range.
 
