@@ -55,3 +55,54 @@ wet summer is the sample's weather with 20 mm of rain every day, and without its
    - A whole copy whose lines end in a bare CR is read as one long note, so as a year with no days.
      That gives 25,312 kg, with the same remark.
    - The sample pasted twice is struck again when it's ripe, and gives 38,043 kg.
+
+## 2027-01-07, at e1b11a5
+
+**No bug found.** This second review looked where the first didn't.
+
+### What I tried
+- **The README's release build,** from a clean clone. The caller also compiles as C99, C11 and C17,
+  and the header as C++. The sample runs clean with the caller under the address and
+  undefined-behavior sanitizers.
+- **Changing one thing at a time:** each kind of damage in steps of 5%, on every day of five
+  summers. In the wet one, more damage never cost less. An extra shower never lowered a harvest, on
+  any day of the sample or in 3,000 drawn years.
+- **20,000 drawn tables, soils and short seasons at the ends of their ranges,** such as layers of a
+  micrometer and stages of a hundredth of a degree-day. None was refused or panicked. Changing the
+  soil below the deepest roots changed no harvest, which is rule 8, and is otherwise only tested.
+- **Running out of memory,** at about 1,900 heap limits, for an assessment and for a forecast, under
+  valgrind. Each call stopped or gave the right hail loss, and nothing leaked. A result's `soil` can
+  be given back as a field's, with the same heap, another or none.
+- **Eight threads with 128 KB stacks,** mixing good claims with refused ones. Each got its own
+  answer, or its own reason.
+- **Up to 10,000 layers or stages.** Time grows no faster than either. With 100 outlooks, 10,000
+  layers take 3 s. Cutting the same subsoil into 1 to 1,200 layers moves the hail loss by under 1%.
+- **Slips in the caller's input:** Fahrenheit, decimal commas, low and high swapped, "55%", a note
+  after the numbers, and a storm on a line of its own. All were refused.
+
+### For the owner to decide
+These follow the rules as written, but could hurt a user. The numbers go on from the first review's.
+The dry summer is the sample without its storm.
+
+8. **Killing seedlings can still be a gain.** In the dry summer with no rain from day 40 on, kill 70%
+   of the plants on day 20. The harvest rises from 38,124 kg to 44,171, so the hail loss is −6,047.
+   From 10% to 70%, the more that are killed, the greater the gain. The owner has allowed a negative
+   hail loss, but also once called a large gain from dead seedlings a wrong settlement. In the dry
+   summer as it is, losing 30% of the leaves on day 54 gives −2,060 kg.
+9. **Damage that a stage's chart doesn't cover is dropped without a word.** In the dry summer,
+   knocking off 50% of the grain costs 39,150 kg on day 71, and 0 on day 70, when the warmth still
+   says stretching. Lost grain suggests that the stage is wrong, but only a sighting corrects it.
+10. **A missing day moves every later one.** Lines have no dates, and the caller skips blank lines
+    and notes. Move the sample's storm to day 71, where it takes 23.4% for good and costs 33,781 kg.
+    With "# no reading" in place of day 30, it's judged as stretching, takes 16.9%, and costs 30,271.
+11. **A season that's given as an argument loses its hail.** `adjust dry-summer.txt`, with the `<`
+    forgotten and nothing on its input, as in a scheduled job, exits with 0. It charges 0 kg to hail
+    and 53,700 to dry weather. The report is headed as a forecast, but doesn't say that no days were
+    known, or that a storm was ignored.
+12. **README.md leaves two traps for a C caller.**
+    - A heap that `hailtwin_free_heap` has freed can't be used as it is. In a loop with one heap,
+      the second claim gives `hailtwin_HEAP_LOST`, and `hailtwin_stopped()` is NULL, or an earlier
+      call's reason. Each claim needs a new `hailtwin_Heap heap = {0}`, as the sample has.
+    - `hailtwin_percent` is an `int`, so multiplying another `int` by it overflows above 214. A
+      damage of 450, mistyped for 45, then arrives as 20.5% and is accepted. The sample caller
+      multiplies doubles, so it doesn't have this fault.
