@@ -52,13 +52,15 @@ static void read_summers(void) {
 static hailtwin_Assessment settled;
 static int64_t tolerance;
 
+static void strike(Summer *summer, Storm storm) {
+  summer->days[storm.day - 1].hail = (hailtwin_Damage){.leaves = PERCENT(storm.leaves),
+                                                       .plants = PERCENT(storm.plants),
+                                                       .grain = PERCENT(storm.grain)};
+}
+
 // A storm on day 0 ends the list.
 static void settle(const hailtwin_Crop *crop, Summer summer, const Storm *storms) {
-  for (; storms->day != 0; storms++) {
-    summer.days[storms->day - 1].hail = (hailtwin_Damage){.leaves = PERCENT(storms->leaves),
-                                                          .plants = PERCENT(storms->plants),
-                                                          .grain = PERCENT(storms->grain)};
-  }
+  for (; storms->day != 0; storms++) strike(&summer, *storms);
   hailtwin_AssessmentOrNotRipe result =
       hailtwin_assess(&twelve_hectares, crop, (hailtwin_DaySlice){summer.days, summer_days});
   assert(result.kind == hailtwin_AssessmentOrNotRipe_ok);
@@ -221,6 +223,41 @@ static void test_a_crop_that_is_held_back(void) {
   assert(result.kind == hailtwin_AssessmentOrNotRipe_failed && result.failed.warmth == 143884);
 }
 
+static void expect_every_call_refuses(const hailtwin_Day *first, size_t count) {
+  const hailtwin_Field *field = &twelve_hectares;
+  hailtwin_DaySlice days = {first, count};
+  hailtwin_OutlookSlice outlooks = {&(hailtwin_Outlook){.weight = 1}, 1};
+  hailtwin_Heap heaps[3] = {0};
+  assert(hailtwin_TRY(&heaps[0], hailtwin_assess(field, &maize, days)) == hailtwin_PANICKED);
+  assert(hailtwin_TRY(&heaps[1], hailtwin_assess_so_far(field, &maize, days)) == hailtwin_PANICKED);
+  assert(hailtwin_TRY(&heaps[2], hailtwin_forecast(field, &maize, days, outlooks)) ==
+         hailtwin_PANICKED);
+}
+
+static void expect_refusal(Summer summer, Storm storm) {
+  strike(&summer, storm);
+  expect_every_call_refuses(summer.days, summer_days);
+}
+
+// The warmth alone has it silking from day 71, and there's no grain to lose before that.
+static void test_grain_lost_as_silking_begins(void) {
+  expect_refusal(dry, (Storm){70, .grain = 50});
+  expect_refusal(seen(dry, 71, stretching), (Storm){71, .grain = 50});
+
+  SETTLE(maize, seen(dry, 70, silking), {70, .grain = 50});
+  tolerance = 0;
+  assert(harvests_are(38939, 77878, 66000));
+
+  SETTLE(maize, dry, {71, .grain = 50});
+  tolerance = 0;
+  assert(harvests_are(39150, 78300, 66000));
+}
+
+static void test_leaves_lost_where_their_chart_has_none(void) {
+  SETTLE(maize, wet, {20, .leaves = 60});
+  assert(on(20)->hail_harm == 0 && settled.harvests.actual == 131778);
+}
+
 int main(void) {
   read_summers();
   test_two_storms_at_silking();
@@ -235,6 +272,8 @@ int main(void) {
   test_leaves_regrow_only_for_the_weathers_warmth();
   test_a_sighting_moves_a_later_storm_into_another_stage();
   test_a_crop_that_is_held_back();
+  test_grain_lost_as_silking_begins();
+  test_leaves_lost_where_their_chart_has_none();
   hailtwin_drop_Assessment(&settled);
   puts("the summers settle as they should");
 }
