@@ -94,6 +94,13 @@ export fn assess_so_far(field: Field, crop: Crop, days: [Day]) -> Assessment {
     if day.seen_stage is some(seen) { result.days[i].stage == seen }
   }
 
+  // Lost grain is never settled by a chart that couldn't charge for any.
+  claim every i, day in days {
+    if day.hail.grain > 0 {
+      any charge in crop.stages[result.days[i].stage].charts.grain.losses { charge > 0 }
+    }
+  }
+
   // Each harvest is its own twin's, as that twin stood on the last day.
   claim field.yields(at_end.actual, harvests.actual)
   claim field.yields(at_end.without_hail, harvests.without_hail)
