@@ -114,6 +114,9 @@ Those tables are made up, so use your own. dist/c/hailtwin.h describes every fie
 - Fill in any missing readings first. Every call refuses a day with more than 40 mm of evaporation
   or 900 mm of rain, and so a marker such as 999.9, even on an outlook's day that's skipped. A marker
   within those limits, such as 0 or a rain of 99.9 mm, can't be told from weather.
+- **Every call refuses lost grain at a stage whose grain chart is 0 throughout,** since the stage or
+  the figure must be wrong. That's the day's stage after any sighting, so if the crop was ahead of
+  the warmth, give the stage that was seen. Leaves and plants can be lost at any stage.
 - The layers' thickness affects the answer. The sun dries all of the first layer and nothing below
   it, and water spreads evenly through each. So divide every field's soil the same way, such as
   150 mm at the top, and then no more than 300 mm at a time.
@@ -121,9 +124,10 @@ Those tables are made up, so use your own. dist/c/hailtwin.h describes every fie
   which goes on below the crop's deepest roots is cut in two there, so there may be one more.
 - Every number is an integer. Multiply by `hailtwin_percent`, `hailtwin_degree` (Celsius, or
   degree-days) or `hailtwin_millimeter`. Areas are in square meters, and yields in kg per hectare.
-- **Call inside `hailtwin_TRY`.** A number that's out of range, a table that's out of order or a
-  sighting that can't be right then gives a status, and `hailtwin_stopped()` names the rule. Its
-  heap is then lost, with any earlier results in it. Outside `hailtwin_TRY`, they abort the process.
+- **Call inside `hailtwin_TRY`.** A number that's out of range, a table that's out of order, or a
+  sighting or lost grain that can't be right then gives a status, and `hailtwin_stopped()` names the
+  rule. Its heap is then lost, with any earlier results in it. Outside `hailtwin_TRY`, they abort
+  the process.
 - Free a result with `hailtwin_free_heap`, or if it had no heap, with `hailtwin_drop_Assessment` or
   `hailtwin_drop_Forecast`.
 - The library keeps no state, so threads can share tables, each with its own heap.

@@ -60,6 +60,7 @@ pub data NotRipe { warmth: Warmth, needed: Warmth }
 // Assesses a finished season. `days` runs from sowing to harvest, with none left out.
 export fn assess(field: Field, crop: Crop, days: [Day]) -> Assessment fails NotRipe {
   require season.sightings_can_be_right(crop, days)
+  require season.lost_grain_can_be_right(crop, days)
 
   spec so_far = assess_so_far(field, crop, days)
 
@@ -80,6 +81,7 @@ export fn assess(field: Field, crop: Crop, days: [Day]) -> Assessment fails NotR
 // the last day, so its losses aren't a forecast.
 export fn assess_so_far(field: Field, crop: Crop, days: [Day]) -> Assessment {
   require season.sightings_can_be_right(crop, days)
+  require season.lost_grain_can_be_right(crop, days)
 
   spec harvests = result.harvests
   spec losses = result.losses
@@ -141,6 +143,7 @@ export fn forecast(field: Field, crop: Crop, known: [Day], outlooks: [Outlook]) 
     fails NotRipe {
   require 1 <= outlooks.size <= max_outlooks
   require season.sightings_can_be_right(crop, known)
+  require season.lost_grain_can_be_right(crop, known)
 
   spec so_far = assess_so_far(field, crop, known)
 

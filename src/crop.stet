@@ -1,7 +1,7 @@
 // A crop's table of stages, and how warmth moves the crop through them. Neither hail nor drought
 // changes that pace, so all of a field's twins share it.
 
-import ./hail { Charts }
+import ./hail { Charts, Damage }
 import ./units { Depth, Share, Temperature, Warmth, degree, percent, whole }
 import ./weather { Weather }
 
@@ -123,6 +123,12 @@ pub fn Crop.warmth_after(self, before: Warmth, weather: Weather, seen: Size?) ->
   least = if stage == 0 { 0 } else { @stages[stage - 1].ends_at }
   most = if stage == @stages.size - 1 { @ripe_at() } else { @stages[stage].ends_at - 1 }
   warmth.clamp(least, most)
+}
+
+// Says whether a crop with this much warmth can suffer this damage. It has no grain to lose at a
+// stage whose grain chart is blank. Lost leaves can still slow it, whatever their chart says.
+pub fn Crop.can_suffer(self, warmth: Warmth, damage: Damage) -> Bool {
+  damage.grain == 0 or not @stages[@stage_at(warmth)].charts.grain.is_blank()
 }
 
 // The columns of the table that change steadily.

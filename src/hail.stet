@@ -8,7 +8,8 @@ pub data Damage {
   leaves: Share = 0,
   // Plants that were killed.
   plants: Share = 0,
-  // Grain, ears or pods that were knocked off the plants that lived.
+  // Grain, ears or pods that were knocked off the plants that lived. It has to be 0 at a stage
+  // whose grain chart is 0 throughout.
   grain: Share = 0,
 }
 
@@ -29,6 +30,13 @@ pub data Chart { losses: [Share; chart_points] }
 // One stage's chart for each kind of damage. Losing every plant has to lose the whole harvest.
 pub data Charts { leaves: Chart, plants: Chart, grain: Chart }
   where plants.losses[chart_points - 1] == whole
+
+// Says whether the chart is 0 throughout.
+pub fn Chart.is_blank(self) -> Bool {
+  claim result == every loss in @losses { loss == 0 }
+
+  @losses[chart_points - 1] == 0
+}
 
 pub fn Chart.loss_at(self, damage: Share) -> Share {
   claim if damage == 0 { result == 0 }

@@ -57,6 +57,22 @@ pub fn sightings_can_be_right(crop: Crop, days: [Day]) -> Bool {
   true
 }
 
+// Says whether grain is only lost on days that end in a stage whose chart has some to lose.
+pub fn lost_grain_can_be_right(crop: Crop, days: [Day]) -> Bool {
+  proved require sightings_can_be_right(crop, days)
+  claim result == every i, day in days { crop.can_suffer(warmth_by(i + 1, crop, days), day.hail) }
+
+  var warmth: Warmth = 0
+  for today, day in days {
+    invariant warmth == warmth_by(today, crop, days)
+
+    warmth = crop.warmth_after(warmth, day.weather, day.seen_stage)
+    if not crop.can_suffer(warmth, day.hail) { return false }
+  }
+
+  true
+}
+
 // Returns a report for each day.
 pub fn grow(soil: Soil, crop: Crop, days: [Day]) -> List<DayReport> {
   proved require sightings_can_be_right(crop, days)

@@ -122,4 +122,30 @@ test is_accepted {
   [(2, 1), (13, 1)] => false
 }
 
+// The crop has no grain until it flowers, which it does on day 9 if it's left alone.
+fn can_lose_grain(day: Size, seen: Size?) -> Bool {
+  var days = mild_season(5)
+  days[day] = Day { ..days[day], hail: Damage { grain: 1 }, seen_stage: seen }
+  lost_grain_can_be_right(sample_crop(), days)
+}
+
+test can_lose_grain {
+  0, none  => false
+  8, none  => false
+  8, 1     => true
+  9, none  => true
+  9, 0     => false
+  29, none => true
+}
+
+test "a grain chart counts if any of it is above 0, at whichever stage" {
+  var crop = sample_crop(), days = mild_season(5)
+  days[29].hail.grain = percent
+  crop.stages[2].charts.grain = straight_chart(0)
+  expect not lost_grain_can_be_right(crop, days)
+
+  crop.stages[2].charts.grain.losses[9] = 1
+  expect lost_grain_can_be_right(crop, days)
+}
+
 test "no days give no reports" { expect grow(sample_soil(), sample_crop(), []).is_empty() }

@@ -226,6 +226,23 @@ static void test_sightings_that_cant_be_right(void) {
   expect_every_call_refuses(&claim, "sightings_can_be_right");
 }
 
+// The maize has no grain until it silks, at 720 degree-days. It can lose the rest on any day.
+static void test_grain_that_cant_be_lost(void) {
+  for (size_t i = 0; i < season_days; i++) {
+    Claim claim;
+    fill_claim(&claim, 6);
+    claim.days[i].hail = (hailtwin_Damage){.leaves = PERCENT(60), .plants = PERCENT(5)};
+    expect_every_call_accepts(&claim);
+
+    claim.days[i].hail.grain = 1;
+    if (10 * (i + 1) >= 720) {
+      expect_every_call_accepts(&claim);
+    } else {
+      expect_every_call_refuses(&claim, "lost_grain_can_be_right");
+    }
+  }
+}
+
 static void test_memory(void) {
   Claim claim;
   fill_claim(&claim, 1);
@@ -302,6 +319,7 @@ static void test_the_largest_claim(void) {
     stages[i].ends_at = DEGREES(100 * (i + 1));
     stages[i].yield_built = hailtwin_whole / stage_count * (i + 1);
     stages[i].cover = hailtwin_whole;
+    stages[i].charts.grain = (hailtwin_Chart)ONE_FOR_ONE;
     stages[i].root_depth = MM(100000);
   }
 
@@ -350,6 +368,7 @@ int main(void) {
   test_bad_data();
   test_the_limits_on_a_days_water();
   test_sightings_that_cant_be_right();
+  test_grain_that_cant_be_lost();
   test_memory();
   test_threads_share_tables();
   test_the_largest_claim();
