@@ -258,6 +258,38 @@ static void test_leaves_lost_where_their_chart_has_none(void) {
   assert(on(20)->hail_harm == 0 && settled.harvests.actual == 131778);
 }
 
+// A quarter of the season is 362.5 degree-days. The weather leaves day 82 short of denting by
+// 370.1, and day 83 by 357.3.
+static void test_denting_seen_too_early(void) {
+  const Storm storm = {76, .leaves = 55, .plants = 5, .grain = 4};
+  expect_refusal(seen(dry, 1, denting), storm);
+  expect_refusal(seen(dry, 76, denting), storm);
+  expect_refusal(seen(dry, 82, denting), storm);
+
+  SETTLE(maize, seen(dry, 83, denting), storm);
+  tolerance = 0;
+  assert(on(82)->warmth == 87990 && harvests_are(47277, 87174, 66573));
+}
+
+// The weather gives 137.5 degree-days, and stretching begins at 500.
+static void test_a_sighting_that_adds_exactly_a_quarter(void) {
+  hailtwin_Day days[11];
+  for (size_t i = 0; i < COUNT(days); i++) {
+    days[i] = (hailtwin_Day){.weather = {.low = DEGREES(15), .high = DEGREES(30)}};
+  }
+  days[10].seen_stage = (hailtwin_IntOrNone){.is_some = true, .value = stretching};
+
+  hailtwin_Assessment so_far =
+      hailtwin_assess_so_far(&twelve_hectares, &maize, (hailtwin_DaySlice){days, COUNT(days)});
+  hailtwin_TwinsKilograms alike = {15840, 15840, 15840, 15840};
+  assert(so_far.days.data[10].warmth == DEGREES(500));
+  assert(memcmp(&so_far.harvests, &alike, sizeof alike) == 0);
+  hailtwin_drop_Assessment(&so_far);
+
+  days[10].weather.high = 2998;
+  expect_every_call_refuses(days, COUNT(days));
+}
+
 int main(void) {
   read_summers();
   test_two_storms_at_silking();
@@ -274,6 +306,8 @@ int main(void) {
   test_a_crop_that_is_held_back();
   test_grain_lost_as_silking_begins();
   test_leaves_lost_where_their_chart_has_none();
+  test_denting_seen_too_early();
+  test_a_sighting_that_adds_exactly_a_quarter();
   hailtwin_drop_Assessment(&settled);
   puts("the summers settle as they should");
 }
