@@ -96,6 +96,12 @@ export fn assess_so_far(field: Field, crop: Crop, days: [Day]) -> Assessment {
     if day.seen_stage is some(seen) { result.days[i].stage == seen }
   }
 
+  // No day takes the crop more than a quarter of the season further than its weather would.
+  claim every i, report in result.days {
+    gained = report.warmth - season.eve_of(i, result.days, result.soil).warmth
+    4 * (gained - crop.warmth_of(days[i].weather)) <= crop.ripe_at()
+  }
+
   // Lost grain is never settled by a chart that couldn't charge for any.
   claim every i, day in days {
     if day.hail.grain > 0 {
