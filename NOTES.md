@@ -31,7 +31,8 @@
     that the warmth alone gives.
 15. A storm on a day with a sighting is judged by the charts of the stage that was seen.
 16. With neither hail nor dry weather, my ripe field gives its expected yield, whatever was seen.
-17. No claim is settled with lost grain at a stage whose chart has none.
+17. No claim is settled with lost grain at a stage whose chart has none, or with a sighting that
+    moves the warmth ahead by more than a quarter of the season.
 
 ## Other rules
 - Neither hail nor drought changes the pace of the stages, so all four twins share a stage.

@@ -51,6 +51,10 @@ The storm on day 76 then falls in filling, and takes 13.8% for good instead of 2
 - Cover, roots and earned yield follow the warmth. Regrowth and a shortage's lasting harm are at the
   seen stage's rates, but only for the degree-days that the day's weather gave.
 - A stage that the table doesn't have is refused.
+- **So is one that's too far ahead.** A sighting may move the warmth ahead of where that day's
+  weather left it by at most a quarter of what the crop needs to ripen. That's 362.5 of this maize's
+  1,450 degree-days, so the sample can't be denting before day 83. The limit is on each sighting, and
+  not on several together. **A wrong sighting within the limit can't be detected.**
 - **A stage that's earlier than the day before's is refused too,** since a crop never goes back. If
   the crop is behind the warmth, give its stage on each day from the one on which the warmth would
   have left it. The sample is silking from day 71, so for stretching on day 72, give it on both.

@@ -125,6 +125,15 @@ pub fn Crop.warmth_after(self, before: Warmth, weather: Weather, seen: Size?) ->
   warmth.clamp(least, most)
 }
 
+// Says whether seeing this stage, if any was `seen`, leaves the warmth at most a quarter of the
+// season ahead of where the day's weather would have.
+pub fn Crop.is_within_reach(self, before: Warmth, weather: Weather, seen: Size?) -> Bool {
+  proved require before <= @ripe_at() and @can_be_seen(before, seen)
+
+  ahead = @warmth_after(before, weather, seen) - @warmth_after(before, weather, none)
+  4 * ahead <= @ripe_at()
+}
+
 // Says whether a crop with this much warmth can suffer this damage. It has no grain to lose at a
 // stage whose grain chart is blank. Lost leaves can still slow it, whatever their chart says.
 pub fn Crop.can_suffer(self, warmth: Warmth, damage: Damage) -> Bool {

@@ -99,6 +99,22 @@ test is_believed {
   30_000, 3 => false
 }
 
+// The day gives 1000 hundredths, and flowering begins at 10,000.
+fn reaches_flowering(before: Warmth, ripe_at: Warmth) -> Bool {
+  var crop = sample_crop()
+  crop.stages[2].ends_at = ripe_at
+  crop.is_within_reach(before, mild_day(0), 1)
+}
+
+test reaches_flowering {
+  1499, 30_000   => false
+  1500, 30_000   => true
+  1500, 29_999   => false
+  1499, 30_003   => false
+  1499, 30_004   => true
+  19_999, 30_000 => true
+}
+
 test "a crop that's seen ahead earns what it skipped, and has the rates for the weather alone" {
   expect sample_crop().growth(40 * degree, mild_day(0), seen: 1) == Growth {
     warmth: 100 * degree,

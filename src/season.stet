@@ -12,7 +12,8 @@ pub data Day {
   weather: Weather,
   hail: Damage = Damage {},
   // The stage that was seen in the field, as an index into the crop's stages. It overrules the
-  // warmth, but can't be earlier than the day before's stage.
+  // warmth, but can't be earlier than the day before's stage, or move the warmth ahead by more than
+  // a quarter of what the crop needs to ripen.
   seen_stage: Size? = none,
 }
 
@@ -41,16 +42,21 @@ pub data DayReport {
 // A season's last day, and the day on which its crop ripened, counting the first as 1.
 pub data Ending { last: DayReport, ripened_on: Size? }
 
-// Says whether each stage that was seen is in the table, and no earlier than the day before's.
+// Says whether each stage that was seen is in the table, no earlier than the day before's, and not
+// too far ahead of the warmth.
 pub fn sightings_can_be_right(crop: Crop, days: [Day]) -> Bool {
-  claim result
-    == every i, day in days { crop.can_be_seen(warmth_by(i, crop, days), day.seen_stage) }
+  claim result == every i, day in days {
+    before = warmth_by(i, crop, days)
+    crop.can_be_seen(before, day.seen_stage)
+      and crop.is_within_reach(before, day.weather, day.seen_stage)
+  }
 
   var warmth: Warmth = 0
   for today, day in days {
     invariant warmth == warmth_by(today, crop, days)
 
     if not crop.can_be_seen(warmth, day.seen_stage) { return false }
+    if not crop.is_within_reach(warmth, day.weather, day.seen_stage) { return false }
     warmth = crop.warmth_after(warmth, day.weather, day.seen_stage)
   }
 
@@ -189,7 +195,7 @@ pub spec fn eve_of(i: Int, reports: [DayReport], soil: Soil) -> DayReport {
   if i == 0 { DayReport.at_sowing(soil) } else { reports[i - 1] }
 }
 
-// Returns the warmth after `n` days. It stands still on a day whose sighting can't be right.
+// Returns the warmth after `n` days. It stands still on a day whose stage can't be seen.
 pub spec fn warmth_by(n: Int, crop: Crop, days: [Day]) -> Warmth {
   require 0 <= n <= days.size
   decreases n

@@ -102,7 +102,8 @@ test "a storm is judged at the stage that was seen, and later days go on from th
   expect behind[9].hail_harm == 0 and behind[10].warmth == 110 * degree - 1
 }
 
-// Each pair is a day and the stage that was seen on it. Left alone, the crop flowers on day 9.
+// Each pair is a day and the stage that was seen on it. Left alone, the crop flowers on day 9, and
+// fills on day 19. A quarter of its season is seven and a half days.
 fn is_accepted(sightings: [(Int, Int)]) -> Bool {
   var days = mild_season(5)
   for (day, stage) in sightings { days[day].seen_stage = stage }
@@ -110,7 +111,13 @@ fn is_accepted(sightings: [(Int, Int)]) -> Bool {
 }
 
 test is_accepted {
-  [(0, 2)]          => true
+  [(0, 2)]          => false
+  [(1, 1)]          => false
+  [(2, 1)]          => true
+  [(11, 2)]         => false
+  [(12, 2)]         => true
+  [(2, 1), (4, 2)]  => false
+  [(2, 1), (5, 2)]  => true
   [(0, 3)]          => false
   [(29, 3)]         => false
   [(9, 0)]          => true

@@ -40,13 +40,14 @@ pub fn draw_uneven_case(seed: u64) -> Case {
 }
 
 // Replaces a case's sightings with ones that can be right. Most are of the day before's stage, so
-// they agree with the warmth or hold the crop back, and the rest are of any stage from there on.
+// they agree with the warmth or hold the crop back, and the rest are of any stage within reach.
 pub fn with_sightings(take case: Case, seed: u64) -> Case {
   var rng = random.new(seed +% 2), warmth: Warmth = 0
   visited_days = rng.between(1, 100)
   for edit day in case.days {
     earliest = case.crop.stage_at(warmth)
-    latest = if rng.below(visited_days + 1) < 2 { case.crop.stages.size - 1 } else { earliest }
+    reach = warmth + case.crop.warmth_of(day.weather) + case.crop.ripe_at() / 4
+    latest = if rng.below(visited_days + 1) < 2 { case.crop.stage_at(reach) } else { earliest }
     day.seen_stage = if rng.below(100) < visited_days {
       rng.between(earliest, latest)
     } else {

@@ -1,6 +1,7 @@
 // Compares the library with a plain version in floating point, which grows one twin at a time and
 // calls none of the library's code.
 
+import random
 import /hailtwin
 import /src/crop { Crop }
 import /src/hail { Chart, Charts, Damage }
@@ -344,6 +345,44 @@ test "each day agrees closely with the plain version's" (seed: u64) {
   expect_daily_agreement(draw_case(seed))
   expect_daily_agreement(draw_uneven_case(seed))
   expect_daily_agreement(with_sightings(draw_uneven_case(seed), seed))
+}
+
+// Returns the case with a few sightings and blank grain charts, whether or not they can be right.
+fn with_doubts(take case: Case, seed: u64) -> Case {
+  var rng = random.new(seed +% 3)
+  for _ in 0..rng.below(3) {
+    case.days[rng.below(case.days.size)].seen_stage = rng.below(case.crop.stages.size + 1)
+  }
+
+  for edit stage in case.crop.stages {
+    if rng.below(3) == 0 { stage.charts.grain = Chart { losses: [0; 10] } }
+  }
+
+  case
+}
+
+fn plain_accepts(case: Case) -> Bool {
+  stages = case.crop.stages
+  quarter = F64(stages[stages.size - 1].ends_at) / 4.0
+  var eve = plain_sowing(case)
+  for day in case.days {
+    if day.seen_stage is some(seen) and not (eve.stage <= seen < stages.size) { return false }
+    unseen = plain_day(case, eve, Day { ..day, seen_stage: none }, true, true)
+    now = plain_day(case, eve, day, true, true)
+    if ((now.warmth - unseen.warmth) * 100.0).round() > quarter { return false }
+    if day.hail.grain > 0 and stages[now.stage].charts.grain.losses.sum() == 0 { return false }
+    eve = now
+  }
+
+  true
+}
+
+test "the two refuse the same seasons, and agree on the rest" (seed: u64) {
+  case = with_doubts(draw_uneven_case(seed), seed)
+  is_accepted = season.sightings_can_be_right(case.crop, case.days)
+    and season.lost_grain_can_be_right(case.crop, case.days)
+  expect is_accepted == plain_accepts(case)
+  if is_accepted { expect_daily_agreement(case) }
 }
 
 // This season regrows its leaves in a long drought, and drifted when water was rounded down.

@@ -192,7 +192,7 @@ static void see(Claim *claim, size_t day, int64_t stage) {
 }
 
 // On any day, even once the crop is ripe, a sighting has to be in the table, and no earlier than
-// the day before's stage.
+// the day before's stage. Its stage has to begin within 362.5 degree-days of the day's warmth.
 static void test_sightings_that_cant_be_right(void) {
   const int64_t stage_count = COUNT(maize_stages);
   Claim claim;
@@ -204,7 +204,8 @@ static void test_sightings_that_cant_be_right(void) {
     for (int64_t stage = 0; stage <= stage_count; stage++) {
       fill_claim(&claim, 6);
       see(&claim, i, stage);
-      if (earliest <= stage && stage < stage_count) {
+      int64_t ahead = (stage == 0 ? 0 : maize_stages[stage - 1].ends_at) - DEGREES(10 * (i + 1));
+      if (earliest <= stage && stage < stage_count && ahead <= 36250) {
         expect_every_call_accepts(&claim);
       } else {
         expect_every_call_refuses(&claim, "sightings_can_be_right");
@@ -221,8 +222,9 @@ static void test_sightings_that_cant_be_right(void) {
 
   // The warmth alone would allow the second of these.
   fill_claim(&claim, 6);
-  see(&claim, 10, 2);
-  see(&claim, 11, 1);
+  see(&claim, 20, 2);
+  expect_every_call_accepts(&claim);
+  see(&claim, 21, 1);
   expect_every_call_refuses(&claim, "sightings_can_be_right");
 }
 
