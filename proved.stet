@@ -7,8 +7,8 @@ import ./src/hail { Chart, Charts, Damage }
 import ./src/outlook { Outlook, max_outlooks }
 import ./src/plot { Condition }
 import ./src/season {
-  Day, DayReport, carried_on, eve_of, grow, is_hail_free, is_never_short, sightings_can_be_right,
-  warmth_by,
+  Day, DayReport, can_be_right, carried_on, eve_of, grow, is_hail_free, is_never_short,
+  sightings_can_be_right, warmth_by,
 }
 import ./src/soil { Soil }
 import ./src/units { Share, portion, whole }
@@ -18,7 +18,7 @@ import ./src/weather { Weather }
 // grown, so the hail loss is the gap between the two seasons' harvests.
 pub proof fn the_twin_is_a_season_without_hail(field: Field, crop: Crop, days: [Day], calm: [Day]) {
   require is_hail_free(calm) and has_same_weather_and_sightings(days, calm)
-  require sightings_can_be_right(crop, days) and sightings_can_be_right(crop, calm)
+  require can_be_right(crop, days) and sightings_can_be_right(crop, calm)
 
   spec stormy = assess_so_far(field, crop, days)
   spec spared = assess_so_far(field, crop, calm)
@@ -71,7 +71,7 @@ pub proof fn the_watered_twin_is_a_season_without_drought(
   wet_days: [Day],
 ) {
   require has_same_warmth_and_hail(days, wet_days)
-  require sightings_can_be_right(crop, days) and sightings_can_be_right(crop, wet_days)
+  require can_be_right(crop, days) and can_be_right(crop, wet_days)
 
   spec dry = assess_so_far(field, crop, days)
   spec wet = assess_so_far(Field { ..field, soil: wet_soil }, crop, wet_days)
@@ -131,18 +131,20 @@ pub proof fn agreeing_sightings_change_nothing(
   require every day in unseen { day.seen_stage is none }
 
   claim sightings_can_be_right(crop, unseen)
-  claim if only_adds_agreeing_sightings(days, unseen, assess_so_far(field, crop, unseen).days) {
-    sightings_can_be_right(crop, days)
+  claim if can_be_right(crop, unseen)
+      and only_adds_agreeing_sightings(days, unseen, assess_so_far(field, crop, unseen).days) {
+    can_be_right(crop, days)
       and assess_so_far(field, crop, days) == assess_so_far(field, crop, unseen)
   }
 
+  if not can_be_right(crop, unseen) { return }
   plain = assess_so_far(field, crop, unseen)
   if only_adds_agreeing_sightings(days, unseen, plain.days) {
     prove every n in 0..=days.size { warmth_by(n, crop, days) == warmth_by(n, crop, unseen) } by {
       agreeing_sightings_move_no_warmth(plain.soil, crop, unseen, days, n)
     }
 
-    prove sightings_can_be_right(crop, days)
+    prove can_be_right(crop, days)
     prove every i in 0..days.size { grow(plain.soil, crop, days)[i] == plain.days[i] } by {
       the_same_warmth_grows_the_same(plain.soil, crop, unseen, days, i + 1)
     }
@@ -189,22 +191,29 @@ proof fn the_same_warmth_grows_the_same(
   }
 }
 
-// One more day is refused just if the stage seen on it isn't in the table, or is earlier than the
-// one that was reported for the day before.
-pub proof fn only_impossible_sightings_are_refused(
-  field: Field,
-  crop: Crop,
-  known: [Day],
-  days: [Day],
-) {
-  require sightings_can_be_right(crop, known)
+// One more day is refused just if the stage seen on it isn't in the table, is earlier than the one
+// that was reported for the day before, or begins more than a quarter of the season beyond the
+// day's warmth, or if grain is lost at a stage whose chart has none.
+pub proof fn only_impossible_days_are_refused(field: Field, crop: Crop, known: [Day], days: [Day]) {
+  require can_be_right(crop, known)
   require days.size == known.size + 1 and begins_with(days, known)
 
   spec so_far = assess_so_far(field, crop, known)
   spec eve = eve_of(known.size, so_far.days, so_far.soil)
+  spec day = days[known.size]
+  spec by_weather = min(eve.warmth + crop.warmth_of(day.weather), crop.ripe_at())
+  spec stage = day.seen_stage else crop.stage_at(by_weather)
 
   claim sightings_can_be_right(crop, days)
-    == if days[known.size].seen_stage is some(seen) { eve.stage <= seen < crop.stages.size }
+    == if day.seen_stage is some(seen) {
+      eve.stage <= seen < crop.stages.size
+        and (seen == 0 or 4 * (crop.stages[seen - 1].ends_at - by_weather) <= crop.ripe_at())
+    }
+
+  claim if sightings_can_be_right(crop, days) {
+    can_be_right(crop, days)
+      == (day.hail.grain == 0 or any loss in crop.stages[stage].charts.grain.losses { loss > 0 })
+  }
 
   prove every n in 0..=known.size { warmth_by(n, crop, days) == warmth_by(n, crop, known) }
 }
@@ -224,11 +233,11 @@ pub fn an_outlook_is_a_whole_season(
   days: [Day],
 ) -> ProofOnly<Bool> {
   proved require i < outlooks.size <= max_outlooks and is_joined(days, known, outlooks[i].weather)
-  proved require sightings_can_be_right(crop, known)
+  proved require can_be_right(crop, known)
   claim result
 
   // The whole season isn't refused either, so there's always an assessment to compare with.
-  prove sightings_can_be_right(crop, days) by {
+  prove can_be_right(crop, days) by {
     prove every n in 0..=known.size { warmth_by(n, crop, days) == warmth_by(n, crop, known) }
   }
 
@@ -293,7 +302,7 @@ pub proof fn several_storms_do_the_harm_of_one(
   last: Size,
   one: Damage,
 ) {
-  require first <= last < days.size and one.grain == 0 and sightings_can_be_right(crop, days)
+  require first <= last < days.size and one.grain == 0 and can_be_right(crop, days)
 
   spec assessment = assess_so_far(field, crop, days)
   spec before = before_hail(first, assessment.days, assessment.soil, crop, days)

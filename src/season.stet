@@ -65,7 +65,7 @@ pub fn sightings_can_be_right(crop: Crop, days: [Day]) -> Bool {
 
 // Says whether grain is only lost on days that end in a stage whose chart has some to lose.
 pub fn lost_grain_can_be_right(crop: Crop, days: [Day]) -> Bool {
-  proved require sightings_can_be_right(crop, days)
+  require sightings_can_be_right(crop, days)
   claim result == every i, day in days { crop.can_suffer(warmth_by(i + 1, crop, days), day.hail) }
 
   var warmth: Warmth = 0
@@ -189,6 +189,11 @@ fn DayReport.next(self, soil: Soil, crop: Crop, day: Day) -> DayReport {
 }
 
 // The rest of this file gives the words that the claims use.
+
+// Says that every call accepts these days.
+pub spec fn can_be_right(crop: Crop, days: [Day]) -> Bool {
+  sightings_can_be_right(crop, days) and lost_grain_can_be_right(crop, days)
+}
 
 // Returns how things stood before day `i`.
 pub spec fn eve_of(i: Int, reports: [DayReport], soil: Soil) -> DayReport {
