@@ -169,3 +169,7 @@ refuses_forecast 'misnamed: line 90: expected 4 or 7 numbers' wet misnamed
 
 echo abc >> known
 refuses_forecast 'line 89: expected 4 or 7 numbers' dry
+
+# The season is given as an argument, with the < forgotten.
+: > known
+refuses_forecast 'the known days go on its input' dry
