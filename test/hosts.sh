@@ -173,3 +173,22 @@ refuses_forecast 'line 89: expected 4 or 7 numbers' dry
 # The season is given as an argument, with the < forgotten.
 : > known
 refuses_forecast 'the known days go on its input' dry
+
+# Every mix of two lines that aren't days, with or without a last line feed.
+mkdir dayless
+count=0
+for first in '' '\n' ' \t\n' '\r\n' '# a note\n' '#10 20 0 4\r\n'; do
+  for second in '' ' ' '\r' '\n' '#' '# a note\n'; do
+    count=$((count + 1))
+    printf "$first$second" > dayless/$count
+  done
+done
+
+# A forecast needs a known day, however the input is laid out, and one is enough.
+for file in dayless/*; do
+  cp "$file" known
+  refuses_forecast 'the known days go on its input' dry
+  refuses_forecast 'the known days go on its input' wet rainless dry
+  { sed -n 3p dry; cat "$file"; } | ./adjust dry > report
+  grep -qx 'Harvest  *78300 kg' report
+done
