@@ -92,6 +92,8 @@ That prints the known days, and then:
   Sightings on the known days count.
 - **An outlook should run to the last day that the crop could stand in the field.** One that's cut
   short counts as unripe, with only what the crop had earned, both in the mean and in the range.
+- The known days go on the sample caller's input. It refuses to forecast from none, though the
+  library will.
 - Each outlook starts at the same sowing date, and as many of its days are skipped as are known. So
   the same outlooks serve all season.
 - Each expected harvest is the outlooks' weighted mean, rounded down, and the losses come from those

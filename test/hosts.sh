@@ -136,8 +136,6 @@ head -n 88 seen | ./adjust dry | grep -A 7 '^Harvest' | diff settled -
 
 ./adjust dry cool empty < known > report
 grep -qx "2 of 3 years didn't ripen" report
-./adjust wet rainless dry < empty > report
-grep -qx "Loss  *52737 kg" report
 ./adjust $(yes dry | head -n 1000) < known > report
 grep -qx "0 of 1000 years didn't ripen" report
 

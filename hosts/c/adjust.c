@@ -234,6 +234,12 @@ static bool forecast(hailtwin_DaySlice known, hailtwin_OutlookSlice outlooks, ch
 }
 
 static bool forecast_from_files(hailtwin_DaySlice known, char **names, size_t count) {
+  if (known.size == 0) {  // The season itself may have been named, and its hail would be ignored.
+    fputs("standard input has no days: this program's arguments are other years, "
+          "and the known days go on its input\n", stderr);
+    return false;
+  }
+
   hailtwin_Outlook *outlooks = calloc(count, sizeof *outlooks);
   if (outlooks == NULL) {
     fputs("out of memory\n", stderr);
