@@ -165,6 +165,24 @@ refuses_forecast 'unreadable: line 7: expected 4 or 7 numbers' wet unreadable dr
 sed '90s/$/ tasseling/' rainless > misnamed
 refuses_forecast 'misnamed: line 90: expected 4 or 7 numbers' wet misnamed
 
+# A year that wasn't read mustn't count as a failed crop.
+refuses_forecast 'empty: has no days' dry empty
+grep '^#' dry > notes
+refuses_forecast 'notes: has no days' dry notes
+tr '\n' '\r' < dry > returns
+refuses_forecast 'returns: line 1: has more text after a carriage return' dry returns
+
+awk '{ printf "%s\r\n", $0 }' dry > crlf
+./adjust dry crlf < known > report
+grep -qx '  to hail  *34158 kg' report
+
+# One that's cut short can't be told from an early frost, so it counts, and is listed.
+head -n 102 dry > short
+./adjust dry short < known > report
+grep -qx '  to hail  *27560 kg' report
+printf '%s\n' "1 of 2 years didn't ripen" '  short: 100 days' > listed
+tail -n 2 report | diff listed -
+
 echo abc >> known
 refuses_forecast 'line 89: expected 4 or 7 numbers' dry
 
