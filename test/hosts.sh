@@ -77,13 +77,23 @@ sed '3s/$/ seedling/; 42s/$/ leafing/; 62s/$/ stretching/; 78s/$/ silking/; 92s/
   145s/$/ denting/' $season | "$work/adjust" > "$work/report"
 diff hosts/c/dry-summer.expected "$work/report"
 
-# Zeros can land on any line, even a note, and can swallow its end and the day that follows.
+# Zeros can land on any line, even a note, and can swallow its end and the day that follows. So can
+# a carriage return, which other programs take for a line's end.
+cr=$(printf '\r')
 line=1
 while [ $line -lt "$(wc -l < $season)" ]; do
   for zeros in 's/^./@/' 's/.$/@/' 'N;s/\n/@/' 'N;s/./@/g'; do
     refuses "$line{$zeros;}" "line $line: has a zero byte"
   done
+  for stray in "s/^/$cr/" "s/ /$cr/" "s/\$/$cr # a note/" "N;s/\\n/$cr/"; do
+    refuses "$line{$stray;}" "line $line: has more text after a carriage return"
+  done
   line=$((line + 1))
+done
+
+# Only blanks follow these, so nothing goes unread.
+for ending in "$cr" "$cr$cr" "$cr "; do
+  sed "s/\$/$ending/" $season | "$work/adjust" | diff hosts/c/dry-summer.expected -
 done
 
 # The README's forecast runs as shown. Its first four indented lines are commands, and the rest are
@@ -207,4 +217,22 @@ for file in dayless/*; do
   refuses_forecast 'the known days go on its input' wet rainless dry
   { sed -n 3p dry; cat "$file"; } | ./adjust dry > report
   grep -qx 'Harvest  *78300 kg' report
+done
+
+# So does each year, wherever it's given.
+head -n 88 dry > known
+for file in dayless/*; do
+  refuses_forecast "$file: has no days" "$file" dry
+  refuses_forecast "$file: has no days" wet dry "$file"
+done
+
+# Wherever a year is cut, it's listed with its days unless it ripens, which the sample does on day
+# 141. The cool year is whole, and is listed as often as it's given.
+for days in $(seq 143); do
+  head -n $((days + 2)) dry > cut
+  { echo '  cool: 143 days'
+    [ $days -ge 141 ] || echo "  cut: $days days"
+    echo '  cool: 143 days'; } > listed
+  ./adjust cool wet cut cool < known > report
+  sed "1,/^$(grep -c . listed) of 4 years didn't ripen/d" report | diff listed -
 done
