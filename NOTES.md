@@ -89,6 +89,10 @@
   numbers. A name in an outlook's file is ignored. Any other word makes a line unreadable, even
   there.
 
+## Other rules of the sample caller
+- A line with more text after a carriage return is unreadable, even a note, in its input or a file.
+  Spaces, tabs and more carriage returns aren't text.
+
 ## Other rules of a forecast
 - It takes 1 to 1,000 outlooks, each with a weight from 1 to 1,000. Anything out of range is refused,
   even on a day that isn't used.
@@ -103,5 +107,6 @@
 - The outlooks are ordered by hail loss, least first, with ties in the order given. The low, the
   middle and the high one are the first at which the weights so far reach 10%, 50% and 90% of the
   total.
-- The sample caller gives each file a weight of 1, so one that's named twice counts twice. It ignores
-  the hail in them, even if that's out of range, but it still has to be written as numbers.
+- The sample caller gives each file a weight of 1, so one that's named twice counts twice, and is
+  listed twice if it doesn't ripen. It ignores the hail in them, even if that's out of range, but it
+  still has to be written as numbers.

@@ -91,7 +91,10 @@ That prints the known days, and then:
 - **A forecast assumes no more hail.** Any hail or sighting in the other years' files is ignored.
   Sightings on the known days count.
 - **An outlook should run to the last day that the crop could stand in the field.** One that's cut
-  short counts as unripe, with only what the crop had earned, both in the mean and in the range.
+  short counts as unripe, with only what the crop had earned, both in the mean and in the range. It
+  can't be told from an early frost, so after the count of years that didn't ripen, the sample caller
+  lists each one's file, with its number of days. It refuses a file with none, though the library
+  accepts such an outlook.
 - The known days go on the sample caller's input. It refuses to forecast from none, though the
   library will.
 - Each outlook starts at the same sowing date, and as many of its days are skipped as are known. So

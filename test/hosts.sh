@@ -119,6 +119,7 @@ head -n 88 dry > known
 awk '!/^#/ { print $1, $2, 20, $4 }' dry > wet
 awk '!/^#/ { print $1, $2, 0, $4 }' dry > rainless
 awk '!/^#/ { print $1 - 4, $2 - 4, $3, $4 }' dry > cool
+head -n 52 dry > spring
 : > empty
 
 ./adjust wet rainless dry < known > report
@@ -144,7 +145,7 @@ sed '62s/$/ silking/' dry > seen
 ./adjust < seen | grep -A 7 '^Harvest' > settled
 head -n 88 seen | ./adjust dry | grep -A 7 '^Harvest' | diff settled -
 
-./adjust dry cool empty < known > report
+./adjust dry cool spring < known > report
 grep -qx "2 of 3 years didn't ripen" report
 ./adjust $(yes dry | head -n 1000) < known > report
 grep -qx "0 of 1000 years didn't ripen" report
@@ -163,7 +164,7 @@ refuses_forecast() {
 
 refuses_forecast 'missing: No such file' wet missing dry
 refuses_forecast ".: line 0: can't read any further" wet .
-refuses_forecast "isn't ripe in any of these years: it has at most 1282 of 1450" cool empty
+refuses_forecast "isn't ripe in any of these years: it has at most 1282 of 1450" cool spring
 refuses_forecast 'outlooks.size' $(yes dry | head -n 1001)
 
 sed '5s/ 20 / 999.9 /' calm > marked

@@ -77,6 +77,11 @@ static bool read_days(FILE *file, const char *name, hailtwin_Day **days, size_t 
       problem = "has a zero byte";
       break;
     }
+    const char *rest = line + strcspn(line, "\r");
+    if (rest[strspn(rest, blanks)] != '\0') {  // It may be other days, which a note would swallow.
+      problem = "has more text after a carriage return";
+      break;
+    }
     if (line[0] == '#' || line[strspn(line, blanks)] == '\0') continue;
     if (*count == capacity) {
       capacity = 2 * capacity + 64;
@@ -112,6 +117,10 @@ static bool read_outlook(const char *name, hailtwin_Outlook *outlook) {
   size_t count = 0;
   bool succeeded = read_days(file, name, &days, &count);
   fclose(file);
+  if (succeeded && count == 0) {  // The library would count it as a crop that failed.
+    fprintf(stderr, "%s: has no days\n", name);
+    succeeded = false;
+  }
 
   hailtwin_Weather *weather = malloc(count * sizeof *weather);
   if (weather == NULL && count > 0) {
@@ -170,7 +179,8 @@ static void print_hail_loss(const char *label, hailtwin_OutcomeList years, char 
   printf("%-28s %7" PRId64 " kg  %s\n", label, years.data[i].losses.hail, names[i]);
 }
 
-static void print_forecast(const hailtwin_Forecast *forecast, char **names) {
+static void print_forecast(const hailtwin_Forecast *forecast, const hailtwin_Outlook *outlooks,
+                           char **names) {
   puts("\nFORECAST: the expected settlement, if there's no more hail");
   print_settlement(forecast->harvests, forecast->losses);
 
@@ -182,6 +192,10 @@ static void print_forecast(const hailtwin_Forecast *forecast, char **names) {
   // Each year's weight is 1.
   printf("%" PRId64 " of %zu years didn't ripen\n", forecast->unripe_weight,
          forecast->outcomes.size);
+  for (size_t i = 0; i < forecast->outcomes.size; i++) {
+    if (forecast->outcomes.data[i].ripened_on.is_some) continue;
+    printf("  %s: %zu days\n", names[i], outlooks[i].weather.size);
+  }
 }
 
 static void report_unripe(const char *problem, hailtwin_NotRipe crop) {
@@ -224,7 +238,7 @@ static bool forecast(hailtwin_DaySlice known, hailtwin_OutlookSlice outlooks, ch
   bool ripens = result.kind == hailtwin_ForecastOrNotRipe_ok;
   if (ripens) {
     print_days(result.ok.days, known.data);
-    print_forecast(&result.ok, names);
+    print_forecast(&result.ok, outlooks.data, names);
   } else {
     report_unripe("the crop isn't ripe in any of these years: it has at most", result.failed);
   }
