@@ -59,6 +59,14 @@ done
 refuses '62s/.*/silking/' 'line 62: expected 4 or 7 numbers'
 refuses '62s/$/ leafing/' 'sightings_can_be_right'
 
+# A day that the library refuses is named by its line.
+no_storm='78s/ 55 5 4$//'
+refuses "$no_storm; 74s/\$/ 80 0 0 stretching/" 'line 74: the crop passed stretching on line 73'
+refuses "$no_storm; 72s/\$/ 0 0 50/" "line 72: grain can't be lost while stretching"
+refuses '78s/$/ denting/' 'line 78: the stage is too far ahead of the warmth'
+refuses '82s/5.8$/999.9/' 'line 82: '
+refuses '82s/5.8$/999.9/; 62s/$/ denting/' 'line 62: the stage is too far ahead of the warmth'
+
 # Expects the season, changed by a sed command, to give these four harvests, to within 15 kg.
 harvests() {
   sed "$1" $season | "$work/adjust" > "$work/report"
@@ -169,6 +177,8 @@ refuses_forecast 'outlooks.size' $(yes dry | head -n 1001)
 
 sed '5s/ 20 / 999.9 /' calm > marked
 refuses_forecast "isn't a valid DailyRain" dry marked
+awk 'NR == 5 { $3 = 999.9 } 1' dry | tee second > third
+refuses_forecast 'second: line 5: ' dry second third
 sed '9s/^./@/' dry | tr @ '\000' > zeroed
 refuses_forecast 'zeroed: line 9: has a zero byte' wet zeroed
 sed '7s/.*/abc/' rainless > unreadable
