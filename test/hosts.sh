@@ -25,13 +25,18 @@ compile adjust
 "$work/adjust" < $season > "$work/report"
 diff hosts/c/dry-summer.expected "$work/report"
 
-# Expects the season, changed by a sed command, to be refused with a message and no report.
+# Succeeds if a file has just one line, which contains this text.
+says() {
+  { read -r said && ! read -r _; } < "$2" && [ "${said#*"$1"}" != "$said" ]
+}
+
+# Expects the season, changed by a sed command, to be refused with one message and no report.
 # An @ stands for a zero byte.
 refuses() {
   status=0
   sed "$1" $season | tr @ '\000' | "$work/adjust" > "$work/report" 2> "$work/message" ||
     status=$?
-  if [ $status -ne 1 ] || [ -s "$work/report" ] || ! grep -qF "$2" "$work/message"; then
+  if [ $status -ne 1 ] || [ -s "$work/report" ] || ! says "$2" "$work/message"; then
     echo "after '$1', expected '$2', but it exited with $status and said: $(cat "$work/message")"
     exit 1
   fi
@@ -66,6 +71,40 @@ refuses "$no_storm; 72s/\$/ 0 0 50/" "line 72: grain can't be lost while stretch
 refuses '78s/$/ denting/' 'line 78: the stage is too far ahead of the warmth'
 refuses '82s/5.8$/999.9/' 'line 82: '
 refuses '82s/5.8$/999.9/; 62s/$/ denting/' 'line 62: the stage is too far ahead of the warmth'
+
+# On every day, each stage is seen and grain is lost. This works out from the temperatures which of
+# those are refused, and why. With a blank after each line, no line's number is its day's.
+sed G $season | awk '
+  function useful(t) { return t < 10 ? 0 : t > 30 ? 2000 : int(t * 100 + 0.5) - 1000 }
+  function refuse(ending, why) { print NR "|" ending "|" why }
+  BEGIN {
+    split("seedling leafing stretching silking filling denting", name)
+    split("0 25000 50000 72000 90000 125000", begins)
+    stage = 1
+  }
+  /^#/ || NF == 0 { next }
+  {
+    warmth += int((useful($1) + useful($2)) / 2)
+    for (seen = 1; seen <= 6; seen++) {
+      if (seen < stage) refuse(name[seen], "the crop passed " name[seen] " on line " passed[seen])
+      ahead = begins[seen] - warmth
+      if (ahead > 36250) refuse(name[seen], "the stage is too far ahead of the warmth")
+    }
+    if (stage == 3) refuse("0 0 1 stretching", "grain can\047t be lost while stretching")
+    while (stage < 6 && warmth >= begins[stage + 1]) passed[stage++] = NR
+    if (stage < 4) refuse("0 0 1", "grain can\047t be lost while " name[stage])
+  }' > "$work/wrong"
+
+sed G $season > "$work/spaced"
+sample=$season season=$work/spaced
+while IFS='|' read -r line ending why; do
+  refuses "${line}s/\$/ $ending/" "line $line: $why,"
+done < "$work/wrong"
+season=$sample
+
+# The crop can also pass a stage by being seen in a later one, or be held back from passing it.
+refuses '62s/$/ filling/; 70s/$/ silking/' 'line 70: the crop passed silking on line 62,'
+refuses '73s/$/ stretching/; 76s/$/ stretching/' 'line 76: the crop passed stretching on line 74,'
 
 # Expects the season, changed by a sed command, to give these four harvests, to within 15 kg.
 harvests() {
@@ -158,13 +197,13 @@ grep -qx "2 of 3 years didn't ripen" report
 ./adjust $(yes dry | head -n 1000) < known > report
 grep -qx "0 of 1000 years didn't ripen" report
 
-# Expects a forecast from these files to be refused with a message and no report.
+# Expects a forecast from these files to be refused with one message and no report.
 refuses_forecast() {
   message=$1
   shift
   status=0
   ./adjust "$@" < known > report 2> message || status=$?
-  if [ $status -ne 1 ] || [ -s report ] || ! grep -qF "$message" message; then
+  if [ $status -ne 1 ] || [ -s report ] || ! says "$message" message; then
     echo "expected '$message', but it exited with $status and said: $(cat message)"
     exit 1
   fi
@@ -185,6 +224,33 @@ sed '7s/.*/abc/' rainless > unreadable
 refuses_forecast 'unreadable: line 7: expected 4 or 7 numbers' wet unreadable dry
 sed '90s/$/ tasseling/' rainless > misnamed
 refuses_forecast 'misnamed: line 90: expected 4 or 7 numbers' wet misnamed
+
+# A number that's out of range is found on any line of a year, even one that's skipped.
+for line in $(seq 3 145); do
+  sed "${line}s/.*/10 20 999.9 4/" dry > marked
+  refuses_forecast "marked: line $line: " wet marked dry
+done
+
+# Whatever is wrong with two lines, only the first is named: the input's, and then each file's. A
+# file's hail and sightings are ignored, so only the input can have those wrong.
+set -- '10 20 999.9 4' '20 10 0 4' 'abc' "#$cr#"
+for first in "$@" '10 20 0 4 0 0 101' '10 20 0 4 0 0 50' '10 20 0 4 denting'; do
+  for later in "$@"; do
+    sed "4s/.*/$later/" dry > later
+    sed "50s/.*/$first/; 51s/.*/$later/; 88q" dry > known
+    refuses_forecast 'line 50: ' later empty missing
+    grep -q '^line 50: ' message
+  done
+done
+
+head -n 88 dry > known
+for first in "$@"; do
+  for later in "$@"; do
+    sed "4s/.*/$later/" dry > later
+    sed "40s/\$/ 0 0 101 denting/; 50s/.*/$first/; 51s/.*/$later/" dry > first
+    refuses_forecast 'first: line 50: ' wet first later empty missing
+  done
+done
 
 # A year that wasn't read mustn't count as a failed crop.
 refuses_forecast 'empty: has no days' dry empty
