@@ -90,8 +90,11 @@
   there.
 
 ## Other rules of the sample caller
-- A line with more text after a carriage return is unreadable, even a note, in its input or a file.
-  Spaces, tabs and more carriage returns aren't text.
+- Spaces, tabs and more carriage returns may follow a carriage return, since they aren't text.
+- It reports just the first problem that it comes to, whether that's a refused day, an unreadable
+  line or a file that it can't use.
+- If a day has several faults, a number that's out of range comes first, then its sighting, and then
+  its lost grain.
 
 ## Other rules of a forecast
 - It takes 1 to 1,000 outlooks, each with a weight from 1 to 1,000. Anything out of range is refused,

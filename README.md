@@ -104,6 +104,17 @@ That prints the known days, and then:
 - Going up by hail loss, the low, the middle and the high outlook are the first at which the weights
   reach 10%, 50% and 90% of the total.
 
+## When the caller refuses
+
+It then prints no report, and exits with 1. If a day is at fault, it names the first such line, in
+its input and then in each file in turn. Stretching seen on day 72 gives:
+
+    line 74: the crop passed stretching on line 73, and can't go back
+
+Lines have no dates, so **a day that's left out or repeated can't be detected.** It moves every later
+day, and can put a storm in the wrong stage. Blank lines and notes don't count as days. Lines end in
+a line feed, and one with more text after a carriage return is unreadable, even a note.
+
 ## Call it
 
 Start from [hosts/c/adjust.c](hosts/c/adjust.c), and the tables in [hosts/c/maize.h](hosts/c/maize.h).
@@ -136,7 +147,7 @@ Those tables are made up, so use your own. dist/c/hailtwin.h describes every fie
 - **Call inside `hailtwin_TRY`.** A number that's out of range, a table that's out of order, or a
   sighting or lost grain that can't be right then gives a status, and `hailtwin_stopped()` names the
   rule. Its heap is then lost, with any earlier results in it. Outside `hailtwin_TRY`, they abort
-  the process.
+  the process. The library doesn't say which day it refused, but adjust.c shows how to find it.
 - Free a result with `hailtwin_free_heap`, or if it had no heap, with `hailtwin_drop_Assessment` or
   `hailtwin_drop_Forecast`.
 - The library keeps no state, so threads can share tables, each with its own heap.

@@ -62,7 +62,7 @@ for ending in tasseling Silking silk silkings 'silking silking' 'silking 55 5 4'
   refuses "62s/\$/ $ending/" 'line 62: expected 4 or 7 numbers'
 done
 refuses '62s/.*/silking/' 'line 62: expected 4 or 7 numbers'
-refuses '62s/$/ leafing/' 'sightings_can_be_right'
+refuses '62s/$/ leafing/' 'line 62: the crop passed leafing on line 57'
 
 # A day that the library refuses is named by its line.
 no_storm='78s/ 55 5 4$//'
@@ -143,9 +143,16 @@ for ending in "$cr" "$cr$cr" "$cr "; do
   sed "s/\$/$ending/" $season | "$work/adjust" | diff hosts/c/dry-summer.expected -
 done
 
+# If the tables are at fault, no line is blamed.
+mkdir "$work/wrong-tables"
+sed 's/.area = 120000/.area = -1/' hosts/c/maize.h > "$work/wrong-tables/maize.h"
+cp hosts/c/adjust.c "$work/wrong-tables"
+(cd "$work/wrong-tables" && cc -iquote .. adjust.c ../libhailtwin.a -pthread -lm -o adjust)
+(work=$work/wrong-tables && refuses '' "can't assess this season: Where at hailtwin.stet")
+
 # The README's forecast runs as shown. Its first four indented lines are commands, and the rest are
 # the end of what they print.
-sed -n '/^## Forecast/,/^## Call it/s/^    //p' README.md > "$work/shown"
+sed -n '/^## Forecast/,/^## When the caller/s/^    //p' README.md > "$work/shown"
 mkdir -p "$work/dist" "$work/hosts/c"
 cp "$work/adjust" "$work/dist"
 cp $season "$work/hosts/c"
