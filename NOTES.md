@@ -1,14 +1,5 @@
 # Notes
 
-## Open questions for the owner
-1. What should happen when the stage that's seen is earlier than the one that the crop was in the
-   day before? Taking it would send the crop back a stage, against rule 3, and ignoring it would
-   judge that day's storm by the wrong charts, against rule 15. So it's refused, as a sighting that
-   can't be right. But a crop that's a few days behind the station's warmth will meet this: the
-   sample is silking from day 71, so stretching seen on day 72 is refused unless it's also given
-   for day 71. The library could instead hold those earlier days back by itself, but then a later
-   sighting would change their reports, and the charts for any storm on them.
-
 ## Rules that must always hold
 1. My field and its undamaged twin are the same in every way until the day that hail damages it.
 2. A storm is judged at the stage that my crop had reached on that day.
@@ -19,8 +10,9 @@
 6. Leaves only grow back at a stage that allows it, and dead plants stay dead.
 7. No water appears in the soil, or vanishes from it, without being reported.
 8. Soil that lies below my crop's deepest roots makes no difference to any harvest.
-9. Within one stage, with no regrowth between them, several storms do the same lasting harm to my
-   leaves and plants as one storm that leaves as much standing, apart from rounding.
+9. Within one stage, if my field's watered copy regrew no leaves between them, several storms do the
+   same lasting harm to my leaves and plants as one storm that leaves as much standing, apart from
+   rounding.
 10. My dry-weather loss is never negative.
 11. In a forecast, each outlook's harvests and losses are exactly what I'd get by assessing the known
     days followed by its remaining days, whatever other outlooks are given.
@@ -84,7 +76,8 @@
   seen stage's rates, for the degree-days that the weather gave. That's all of them on a day that's
   held back, and none of those that a sighting adds.
 - It's refused if the table has no such stage, or if the crop was in a later one the day before,
-  whether by its warmth or by another sighting.
+  whether by its warmth or by another sighting. The earlier days aren't held back to suit it, since a
+  later sighting must not change them.
 - In the sample caller, it's a stage's name, as the report spells it, after a line's 4 or 7
   numbers. A name in an outlook's file is ignored. Any other word makes a line unreadable, even
   there.
