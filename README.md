@@ -186,10 +186,14 @@ was, its **undamaged twin** with no hail, and a **watered** copy of each, which 
   the day before's.
 - A day with a sighting is in the stage that was seen. If the weather would have left the warmth
   outside that stage, it moves to the nearest figure inside.
-- A season whose sightings all agree with the warmth is accepted, and its assessment is exactly that
-  of the same season without them.
-- A sighting is refused if the table has no such stage, or if the crop was in a later one the day
-  before. Any other is accepted.
+- No day leaves the warmth more than a quarter of the season ahead of where its weather would have.
+- Adding sightings that agree with the warmth never gets a season refused, and its assessment is
+  exactly that of the same season without them.
+- A sighting is refused if the table has no such stage, if the crop was in a later one the day
+  before, or if that stage begins more than a quarter of the season beyond the day's warmth. Any
+  other is accepted.
+- Lost grain is refused if the grain chart of its day's stage, after any sighting, is 0 throughout.
+  Any other damage that's in range is accepted, even if its chart charges nothing for so little.
 - A storm's lasting harm comes from its day's stage's charts, read along the straight line between
   their points. Each kind of damage takes its share of what the others left, to within a billionth.
 - A storm is charged only for the leaves and plants that it adds to those already missing. Each
@@ -287,10 +291,10 @@ After earlier damage, a storm's rounding is divided by 100% − B. So for leaves
 day's harm, ground and share kept are allowed a further 0.0000006% over 100% − B.
 
 It's only tested, on generated seasons, that the soil below the deepest roots changes no harvest.
-The C caller, and calls from C on several threads or with the largest claim, are only tested too.
-So are the owner's settlements and forecasts for the sample maize, in hosts/c/test_summers.c and
-hosts/c/test_forecasts.c.
+The C caller, with what it refuses and the lines that it names, is only tested too. So are calls from
+C on several threads or with the largest claim, and the owner's settlements and forecasts for the
+sample maize, in hosts/c/test_summers.c and hosts/c/test_forecasts.c.
 The plain version follows the same rules as the library, so it can't show that they suit a real
 field. None of it has been compared with real harvests.
 
-Ranges, tables and sightings are checked at run time, on every call.
+Ranges, tables, sightings and lost grain are checked at run time, on every call.
