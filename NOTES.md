@@ -76,8 +76,8 @@
   seen stage's rates, for the degree-days that the weather gave. That's all of them on a day that's
   held back, and none of those that a sighting adds.
 - It's refused if the table has no such stage, or if the crop was in a later one the day before,
-  whether by its warmth or by another sighting. The earlier days aren't held back to suit it, since a
-  later sighting must not change them.
+  whether by its warmth or by another sighting. The earlier days aren't held back to suit it, since
+  a later sighting must not change them.
 - In the sample caller, it's a stage's name, as the report spells it, after a line's 4 or 7
   numbers. A name in an outlook's file is ignored. Any other word makes a line unreadable, even
   there.

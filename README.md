@@ -53,8 +53,8 @@ The storm on day 76 then falls in filling, and takes 13.8% for good instead of 2
 - A stage that the table doesn't have is refused.
 - **So is one that's too far ahead.** A sighting may move the warmth ahead of where that day's
   weather left it by at most a quarter of what the crop needs to ripen. That's 362.5 of this maize's
-  1,450 degree-days, so the sample can't be denting before day 83. The limit is on each sighting, and
-  not on several together. **A wrong sighting within the limit can't be detected.**
+  1,450 degree-days, so the sample can't be denting before day 83. The limit is on each sighting,
+  and not on several together. **A wrong sighting within the limit can't be detected.**
 - **A stage that's earlier than the day before's is refused too,** since a crop never goes back. If
   the crop is behind the warmth, give its stage on each day from the one on which the warmth would
   have left it. The sample is silking from day 71, so for stretching on day 72, give it on both.
@@ -92,9 +92,9 @@ That prints the known days, and then:
   Sightings on the known days count.
 - **An outlook should run to the last day that the crop could stand in the field.** One that's cut
   short counts as unripe, with only what the crop had earned, both in the mean and in the range. It
-  can't be told from an early frost, so after the count of years that didn't ripen, the sample caller
-  lists each one's file, with its number of days. It refuses a file with none, though the library
-  accepts such an outlook.
+  can't be told from an early frost, so after the count of years that didn't ripen, the sample
+  caller lists each one's file, with its number of days. It refuses a file with none, though the
+  library accepts such an outlook.
 - The known days go on the sample caller's input. It refuses to forecast from none, though the
   library will.
 - Each outlook starts at the same sowing date, and as many of its days are skipped as are known. So
@@ -111,9 +111,9 @@ its input and then in each file in turn. Stretching seen on day 72 gives:
 
     line 74: the crop passed stretching on line 73, and can't go back
 
-Lines have no dates, so **a day that's left out or repeated can't be detected.** It moves every later
-day, and can put a storm in the wrong stage. Blank lines and notes don't count as days. Lines end in
-a line feed, and one with more text after a carriage return is unreadable, even a note.
+Lines have no dates, so **a day that's left out or repeated can't be detected.** It moves every
+later day, and can put a storm in the wrong stage. Blank lines and notes don't count as days. Lines
+end in a line feed, and one with more text after a carriage return is unreadable, even a note.
 
 ## Call it
 
@@ -291,9 +291,9 @@ After earlier damage, a storm's rounding is divided by 100% − B. So for leaves
 day's harm, ground and share kept are allowed a further 0.0000006% over 100% − B.
 
 It's only tested, on generated seasons, that the soil below the deepest roots changes no harvest.
-The C caller, with what it refuses and the lines that it names, is only tested too. So are calls from
-C on several threads or with the largest claim, and the owner's settlements and forecasts for the
-sample maize, in hosts/c/test_summers.c and hosts/c/test_forecasts.c.
+The C caller, with what it refuses and the lines that it names, is only tested too. So are calls
+from C on several threads or with the largest claim, and the owner's settlements and forecasts for
+the sample maize, in hosts/c/test_summers.c and hosts/c/test_forecasts.c.
 The plain version follows the same rules as the library, so it can't show that they suit a real
 field. None of it has been compared with real harvests.
 
