@@ -1,68 +1,39 @@
 // Tests the forecasts that the owner gave for the maize in maize.h. It reads dry-summer.txt from
 // standard input. Days are counted from 1, and kilograms are exact.
-#undef NDEBUG
-#include <assert.h>
-#include <math.h>
-#include <stdio.h>
-#include <string.h>
+#include "summers.h"
 
-#include "hailtwin.h"
-#include "maize.h"
+// The sample as it's known ten days after its storm.
+static const hailtwin_DaySlice after_the_storm = {sample.days, 86};
 
-enum { summer_days = 143, usual_known = 86 };
-enum { seedling, leafing, stretching, silking, filling, denting };
+// An outlook has only a summer's weather.
+typedef hailtwin_Weather Year[summer_days];
+static Year dry_year, wet_year, rainless_year, cool_year;
 
-// The sample summer, with its storm.
-static hailtwin_Day sample[summer_days];
-static hailtwin_Weather dry[summer_days], wet[summer_days];
-static hailtwin_Weather rainless[summer_days], cool[summer_days];
-
-static void read_years(void) {
-  char line[200];
-  size_t count = 0;
-  while (fgets(line, sizeof line, stdin) != NULL) {
-    if (line[0] == '#') continue;
-    double low, high, rain, evaporation, leaves = 0, plants = 0, grain = 0;
-    assert(count < summer_days);
-    assert(sscanf(line, "%lf %lf %lf %lf %lf %lf %lf", &low, &high, &rain, &evaporation, &leaves,
-                  &plants, &grain) >= 4);
-    dry[count] = (hailtwin_Weather){
-        .low = llround(low * hailtwin_degree),
-        .high = llround(high * hailtwin_degree),
-        .rain = llround(rain * hailtwin_millimeter),
-        .evaporation = llround(evaporation * hailtwin_millimeter),
-    };
-    sample[count] = (hailtwin_Day){
-        .weather = dry[count],
-        .hail = {.leaves = PERCENT(leaves), .plants = PERCENT(plants), .grain = PERCENT(grain)},
-    };
-    wet[count] = rainless[count] = cool[count] = dry[count];
-    wet[count].rain = MM(20);
-    rainless[count].rain = 0;
-    cool[count].low -= DEGREES(4);
-    cool[count].high -= DEGREES(4);
-    count++;
-  }
-  assert(count == summer_days);
+static void copy_weather(Year year, const Summer *summer) {
+  for (size_t i = 0; i < summer_days; i++) year[i] = summer->days[i].weather;
 }
 
 #define YEAR(days, how_likely) {.weather = {days, summer_days, 0}, .weight = how_likely}
-#define SHORT_YEAR {.weather = {dry, 50, 0}, .weight = 1}
+#define SHORT_YEAR {.weather = {dry_year, 50, 0}, .weight = 1}
 #define ARRAY(...) ((hailtwin_Outlook[]){__VA_ARGS__})
 #define OUTLOOKS(...) ((hailtwin_OutlookSlice){ARRAY(__VA_ARGS__), COUNT(ARRAY(__VA_ARGS__))})
 
-static hailtwin_ForecastOrNotRipe try_forecast(size_t known, hailtwin_OutlookSlice outlooks) {
-  return hailtwin_forecast(&twelve_hectares, &maize, (hailtwin_DaySlice){sample, known}, outlooks);
+// The wet, the rainless and the dry year, with these weights.
+#define THREE_YEARS(a, b, c) OUTLOOKS(YEAR(wet_year, a), YEAR(rainless_year, b), YEAR(dry_year, c))
+
+static hailtwin_ForecastOrNotRipe try_forecast(hailtwin_DaySlice known,
+                                               hailtwin_OutlookSlice outlooks) {
+  return hailtwin_forecast(&twelve_hectares, &maize, known, outlooks);
 }
 
 static hailtwin_Forecast latest;
 
-static void forecast(size_t known, hailtwin_OutlookSlice outlooks) {
+static void forecast(hailtwin_DaySlice known, hailtwin_OutlookSlice outlooks) {
   hailtwin_ForecastOrNotRipe result = try_forecast(known, outlooks);
   assert(result.kind == hailtwin_ForecastOrNotRipe_ok);
   if (latest.outcomes.size > 0) hailtwin_drop_Forecast(&latest);
   latest = result.ok;
-  assert(latest.days.size == known && latest.outcomes.size == outlooks.size);
+  assert(latest.days.size == known.size && latest.outcomes.size == outlooks.size);
 }
 
 // Outlooks are counted from 1 here, as the owner counts them.
@@ -70,12 +41,6 @@ static const hailtwin_Outcome *outcome(size_t number) { return &latest.outcomes.
 
 static bool range_is(int64_t low, int64_t middle, int64_t high) {
   return latest.low + 1 == low && latest.middle + 1 == middle && latest.high + 1 == high;
-}
-
-static bool harvests_are(hailtwin_TwinsKilograms harvests, int64_t actual, int64_t without_hail,
-                         int64_t without_drought, int64_t without_either) {
-  return harvests.actual == actual && harvests.without_hail == without_hail &&
-         harvests.without_drought == without_drought && harvests.without_either == without_either;
 }
 
 static bool losses_are(hailtwin_Losses losses, int64_t total, int64_t hail, int64_t drought,
@@ -118,19 +83,18 @@ static void expect_same_days(hailtwin_DayReportList reports, hailtwin_DayReportL
 }
 
 static void test_the_dry_outlook_alone(void) {
-  forecast(usual_known, OUTLOOKS(YEAR(dry, 1)));
+  forecast(after_the_storm, OUTLOOKS(YEAR(dry_year, 1)));
   expect_all_end_as_the_sample_did();
   assert(range_is(1, 1, 1));
 
-  hailtwin_Assessment so_far =
-      hailtwin_assess_so_far(&twelve_hectares, &maize, (hailtwin_DaySlice){sample, usual_known});
+  hailtwin_Assessment so_far = hailtwin_assess_so_far(&twelve_hectares, &maize, after_the_storm);
   assert(so_far.losses.hail == 16467);
   expect_same_days(latest.days, so_far.days);
   hailtwin_drop_Assessment(&so_far);
 }
 
 static void test_three_years(void) {
-  forecast(usual_known, OUTLOOKS(YEAR(wet, 1), YEAR(rainless, 1), YEAR(dry, 1)));
+  forecast(after_the_storm, THREE_YEARS(1, 1, 1));
   assert(harvests_are(outcome(1)->harvests, 52925, 105101, 66573, 132000));
   assert(harvests_are(outcome(2)->harvests, 37093, 57272, 66573, 132000));
   assert(outcome(1)->losses.hail == 52176 && outcome(2)->losses.hail == 20179);
@@ -141,15 +105,15 @@ static void test_three_years(void) {
 }
 
 static void test_unequal_weights(void) {
-  forecast(usual_known, OUTLOOKS(YEAR(wet, 1), YEAR(rainless, 1), YEAR(dry, 8)));
+  forecast(after_the_storm, THREE_YEARS(1, 1, 8));
   assert(losses_are(latest.losses, 87685, 34562, 22258, 30865) && range_is(2, 3, 3));
 
-  forecast(usual_known, OUTLOOKS(YEAR(wet, 2), YEAR(rainless, 1), YEAR(dry, 8)));
+  forecast(after_the_storm, THREE_YEARS(2, 1, 8));
   assert(latest.losses.hail == 36163 && range_is(3, 3, 1));
 }
 
 static void test_years_that_dont_ripen(void) {
-  forecast(usual_known, OUTLOOKS(YEAR(dry, 3), YEAR(cool, 1)));
+  forecast(after_the_storm, OUTLOOKS(YEAR(dry_year, 3), YEAR(cool_year, 1)));
   assert(outcome(1)->ripened_on.is_some && !outcome(2)->ripened_on.is_some);
   assert(harvests_are(outcome(2)->harvests, 42190, 72871, 61991, 118710));
   assert(latest.unripe_weight == 1);
@@ -157,13 +121,13 @@ static void test_years_that_dont_ripen(void) {
   assert(losses_are(latest.losses, 85023, 33288, 21773, 29962));
 
   hailtwin_ForecastOrNotRipe result =
-      try_forecast(usual_known, OUTLOOKS(YEAR(cool, 1), SHORT_YEAR));
+      try_forecast(after_the_storm, OUTLOOKS(YEAR(cool_year, 1), SHORT_YEAR));
   assert(result.kind == hailtwin_ForecastOrNotRipe_failed);
   assert(result.failed.warmth == DEGREES(12822) / 10 && result.failed.needed == DEGREES(1450));
 }
 
 static void test_no_days_known(void) {
-  forecast(0, OUTLOOKS(YEAR(wet, 1), YEAR(rainless, 1), YEAR(dry, 1)));
+  forecast(first_days(&sample, 0), THREE_YEARS(1, 1, 1));
   assert(outcome(1)->harvests.actual == 132000 && outcome(2)->harvests.actual == 27490);
   assert(outcome(3)->harvests.actual == 78300);
   for (size_t i = 1; i <= 3; i++) assert(outcome(i)->losses.hail == 0);
@@ -171,85 +135,77 @@ static void test_no_days_known(void) {
 }
 
 static void test_every_day_known(void) {
-  forecast(summer_days, OUTLOOKS(YEAR(wet, 1), YEAR(rainless, 1), SHORT_YEAR));
+  forecast(all_days(&sample), OUTLOOKS(YEAR(wet_year, 1), YEAR(rainless_year, 1), SHORT_YEAR));
   expect_all_end_as_the_sample_did();
 }
 
-static void see(int day, int stage) {
-  sample[day - 1].seen_stage = (hailtwin_IntOrNone){.is_some = true, .value = stage};
-}
-
-static void forget_sightings(void) {
-  for (size_t i = 0; i < summer_days; i++) sample[i].seen_stage.is_some = false;
-}
-
-static hailtwin_Assessment assess_the_sample(void) {
-  hailtwin_AssessmentOrNotRipe result =
-      hailtwin_assess(&twelve_hectares, &maize, (hailtwin_DaySlice){sample, summer_days});
+static hailtwin_Assessment assess(const Summer *summer) {
+  hailtwin_AssessmentOrNotRipe result = hailtwin_assess(&twelve_hectares, &maize, all_days(summer));
   assert(result.kind == hailtwin_AssessmentOrNotRipe_ok);
   return result.ok;
 }
 
 static void test_sightings_that_agree_with_the_warmth(void) {
-  hailtwin_Assessment unseen = assess_the_sample();
-  see(1, seedling);
-  see(76, silking);
-  see(143, denting);
-  hailtwin_Assessment seen = assess_the_sample();
+  Summer visited = sample;
+  see(visited.days, 1, seedling);
+  see(visited.days, 76, silking);
+  see(visited.days, 143, denting);
+  hailtwin_Assessment unseen = assess(&sample), seen = assess(&visited);
   expect_same_days(seen.days, unseen.days);
   assert(is_the_sample_settlement(seen.harvests, seen.losses));
 
-  forecast(usual_known, OUTLOOKS(YEAR(dry, 1)));
+  forecast(first_days(&visited, 86), OUTLOOKS(YEAR(dry_year, 1)));
   expect_all_end_as_the_sample_did();
-
-  forget_sightings();
   hailtwin_drop_Assessment(&seen);
   hailtwin_drop_Assessment(&unseen);
 }
 
 static void test_a_forecast_goes_on_from_a_sighting(void) {
-  see(60, silking);
-  hailtwin_Assessment season = assess_the_sample();
-  forecast(usual_known, OUTLOOKS(YEAR(dry, 1)));
+  Summer early = sample;
+  see(early.days, 60, silking);
+  hailtwin_Assessment season = assess(&early);
+  forecast(first_days(&early, 86), OUTLOOKS(YEAR(dry_year, 1)));
   assert(memcmp(&latest.harvests, &season.harvests, sizeof season.harvests) == 0);
   assert(outcome(1)->ripened_on.is_some && outcome(1)->ripened_on.value == 119);
-
-  forget_sightings();
   hailtwin_drop_Assessment(&season);
 }
 
-static void expect_refusal(hailtwin_OutlookSlice outlooks, const char *reason) {
-  hailtwin_Heap heap = {0};
-  assert(hailtwin_TRY(&heap, try_forecast(usual_known, outlooks)) == hailtwin_PANICKED);
-  assert(strstr(hailtwin_stopped(), reason) != NULL);
+static void expect_outlooks_refused(hailtwin_OutlookSlice outlooks, const char *reason) {
+  EXPECT_REFUSAL(try_forecast(after_the_storm, outlooks), reason);
 }
 
 static void test_the_limits(void) {
   static hailtwin_Outlook many[1001];
-  for (size_t i = 0; i < COUNT(many); i++) many[i] = (hailtwin_Outlook)YEAR(dry, 1000);
-  forecast(usual_known, (hailtwin_OutlookSlice){many, 1000});
+  for (size_t i = 0; i < COUNT(many); i++) many[i] = (hailtwin_Outlook)YEAR(dry_year, 1000);
+  forecast(after_the_storm, (hailtwin_OutlookSlice){many, 1000});
   expect_all_end_as_the_sample_did();
   assert(range_is(100, 500, 900));
 
-  expect_refusal((hailtwin_OutlookSlice){many, 0}, "outlooks.size");
-  expect_refusal((hailtwin_OutlookSlice){many, 1001}, "outlooks.size");
-  expect_refusal(OUTLOOKS(YEAR(dry, 1), YEAR(dry, 0)), "isn't a valid Weight");
-  expect_refusal(OUTLOOKS(YEAR(dry, 1001)), "isn't a valid Weight");
+  expect_outlooks_refused((hailtwin_OutlookSlice){many, 0}, "outlooks.size");
+  expect_outlooks_refused((hailtwin_OutlookSlice){many, 1001}, "outlooks.size");
+  expect_outlooks_refused(OUTLOOKS(YEAR(dry_year, 1), YEAR(dry_year, 0)), "isn't a valid Weight");
+  expect_outlooks_refused(OUTLOOKS(YEAR(dry_year, 1001)), "isn't a valid Weight");
 
   // A day is checked even if it's skipped, as day 5 is, or comes after the crop is ripe.
   for (size_t i = 0; i < summer_days; i++) {
-    hailtwin_Weather marked[summer_days];
-    memcpy(marked, dry, sizeof dry);
+    Year marked;
+    hailtwin_OutlookSlice outlooks = OUTLOOKS(YEAR(dry_year, 1), YEAR(marked, 1));
+    copy_weather(marked, &dry);
     marked[i].rain = MM(9999) / 10;
-    expect_refusal(OUTLOOKS(YEAR(dry, 1), YEAR(marked, 1)), "isn't a valid DailyRain");
-    marked[i] = dry[i];
+    expect_outlooks_refused(outlooks, "isn't a valid DailyRain");
+    marked[i] = dry_year[i];
     marked[i].low = marked[i].high + 1;
-    expect_refusal(OUTLOOKS(YEAR(dry, 1), YEAR(marked, 1)), "isn't a valid Weather");
+    expect_outlooks_refused(outlooks, "isn't a valid Weather");
   }
 }
 
 int main(void) {
-  read_years();
+  read_summers();
+  copy_weather(dry_year, &dry);
+  copy_weather(wet_year, &wet);
+  copy_weather(rainless_year, &rainless);
+  copy_weather(cool_year, &cool);
+
   test_the_dry_outlook_alone();
   test_three_years();
   test_unequal_weights();

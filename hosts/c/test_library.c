@@ -1,15 +1,11 @@
 // Tests what only a caller in C can see: refusals, memory, threads and large inputs.
-#undef NDEBUG
-#include <assert.h>
 #include <pthread.h>
 #include <stdio.h>
 #include <stdlib.h>
-#include <string.h>
 
-#include "hailtwin.h"
-#include "maize.h"
+#include "testing.h"
 
-enum { season_days = 150, storm_day = 79 };
+enum { season_days = 150, storm_day = 80 };
 
 // A claim whose tables can be edited. It points into itself, so it mustn't be moved.
 typedef struct {
@@ -29,7 +25,7 @@ static void fill_claim(Claim *claim, int rain_mm) {
     claim->days[i].weather = (hailtwin_Weather){
         .low = DEGREES(15), .high = DEGREES(25), .rain = MM(rain_mm), .evaporation = MM(4)};
   }
-  claim->days[storm_day].hail.grain = PERCENT(25);
+  claim->days[storm_day - 1].hail.grain = PERCENT(25);
 }
 
 static hailtwin_AssessmentOrNotRipe assess(const Claim *claim, size_t days) {
@@ -46,7 +42,7 @@ static void test_a_wet_year(void) {
   assert(result.ok.harvests.actual == 99000 && result.ok.harvests.without_hail == 132000);
   assert(losses.total == 33000 && losses.hail == 33000 && !losses.drought && !losses.shared);
   assert(result.ok.days.size == season_days);
-  assert(strcmp(maize_stage_names[result.ok.days.data[storm_day].stage], "silking") == 0);
+  assert(result.ok.days.data[storm_day - 1].stage == silking);
   hailtwin_drop_Assessment(&result.ok);
 }
 
@@ -67,7 +63,7 @@ static void test_an_unfinished_season(void) {
 static void test_dry_soil_that_is_never_asked_for_water(void) {
   Claim claim;
   fill_claim(&claim, 0);
-  claim.days[storm_day].hail.grain = 0;
+  claim.days[storm_day - 1].hail.grain = 0;
   for (size_t i = 0; i < COUNT(loam); i++) claim.layers[i].moisture = PERCENT(17);
   for (size_t i = 0; i < season_days; i++) claim.days[i].weather.evaporation = 0;
 
@@ -95,35 +91,17 @@ static void test_a_layer_that_goes_on_below_the_roots(void) {
   hailtwin_drop_Assessment(&result.ok);
 }
 
-// The claim's days are the known ones, and its only outlook adds none.
-static hailtwin_ForecastOrNotRipe forecast(const Claim *claim) {
-  hailtwin_Outlook outlook = {.weight = 1};
+static void expect_refused(const Claim *claim, const char *reason) {
   hailtwin_DaySlice days = {claim->days, season_days};
-  return hailtwin_forecast(&claim->field, &claim->crop, days, (hailtwin_OutlookSlice){&outlook, 1});
+  expect_every_call_refuses(&claim->field, &claim->crop, days, reason);
 }
 
-static void expect_every_call_refuses(const Claim *claim, const char *reason) {
-  hailtwin_Heap heap = {0};
-  assert(hailtwin_TRY(&heap, assess(claim, season_days)) == hailtwin_PANICKED);
-  assert(strstr(hailtwin_stopped(), reason) != NULL);
-
-  hailtwin_Heap other = {0};  // A heap is lost once a call has stopped in it.
-  hailtwin_DaySlice days = {claim->days, season_days};
-  assert(hailtwin_TRY(&other, hailtwin_assess_so_far(&claim->field, &claim->crop, days)) ==
-         hailtwin_PANICKED);
-  assert(strstr(hailtwin_stopped(), reason) != NULL);
-
-  hailtwin_Heap third = {0};
-  assert(hailtwin_TRY(&third, forecast(claim)) == hailtwin_PANICKED);
-  assert(strstr(hailtwin_stopped(), reason) != NULL);
-}
-
-#define REFUSES(edit, type)                                   \
-  do {                                                        \
-    Claim claim;                                              \
-    fill_claim(&claim, 6);                                    \
-    claim.edit;                                               \
-    expect_every_call_refuses(&claim, "isn't a valid " type); \
+#define REFUSES(edit, type)                        \
+  do {                                             \
+    Claim claim;                                   \
+    fill_claim(&claim, 6);                         \
+    claim.edit;                                    \
+    expect_refused(&claim, "isn't a valid " type); \
   } while (0)
 
 static void test_bad_data(void) {
@@ -146,10 +124,10 @@ static void test_bad_data(void) {
   REFUSES(days[season_days - 1].weather.low = DEGREES(26), "Weather");
   REFUSES(days[0].weather.rain = -1, "DailyRain");
   REFUSES(days[0].weather.evaporation = -9999, "DailyEvaporation");
-  REFUSES(days[storm_day].hail.leaves = hailtwin_whole + 1, "Share");
+  REFUSES(days[storm_day - 1].hail.leaves = hailtwin_whole + 1, "Share");
 }
 
-static void expect_every_call_accepts(const Claim *claim) {
+static void expect_accepted(const Claim *claim) {
   hailtwin_AssessmentOrNotRipe result = assess(claim, season_days);
   assert(result.kind == hailtwin_AssessmentOrNotRipe_ok);
   hailtwin_drop_Assessment(&result.ok);
@@ -158,7 +136,7 @@ static void expect_every_call_accepts(const Claim *claim) {
   hailtwin_Assessment so_far = hailtwin_assess_so_far(&claim->field, &claim->crop, days);
   hailtwin_drop_Assessment(&so_far);
 
-  hailtwin_ForecastOrNotRipe finished = forecast(claim);
+  hailtwin_ForecastOrNotRipe finished = forecast_no_further(&claim->field, &claim->crop, days);
   assert(finished.kind == hailtwin_ForecastOrNotRipe_ok);
   hailtwin_drop_Forecast(&finished.ok);
 }
@@ -171,7 +149,7 @@ static void test_the_limits_on_a_days_water(void) {
     wettest.field.soil.intake = MM(10000);
     wettest.days[i].weather.rain = MM(900);
     wettest.days[i].weather.evaporation = MM(40);
-    expect_every_call_accepts(&wettest);
+    expect_accepted(&wettest);
 
     REFUSES(days[i].weather.rain = MM(900) + 1, "DailyRain");
     REFUSES(days[i].weather.evaporation = MM(40) + 1, "DailyEvaporation");
@@ -179,16 +157,11 @@ static void test_the_limits_on_a_days_water(void) {
 
   const int64_t markers[] = {MM(999), MM(9999) / 10, MM(9999), MM(99999) / 10, INT64_MAX};
   for (size_t i = 0; i < COUNT(markers); i++) {
-    REFUSES(days[storm_day].weather.rain = markers[i], "DailyRain");
-    REFUSES(days[storm_day].weather.evaporation = markers[i], "DailyEvaporation");
+    REFUSES(days[storm_day - 1].weather.rain = markers[i], "DailyRain");
+    REFUSES(days[storm_day - 1].weather.evaporation = markers[i], "DailyEvaporation");
   }
 
   REFUSES(field.soil.intake = MM(10000) + 1, "DailyWater");
-}
-
-static void see(Claim *claim, size_t day, int64_t stage) {
-  claim->days[day].seen_stage.is_some = true;
-  claim->days[day].seen_stage.value = stage;
 }
 
 // On any day, even once the crop is ripe, a sighting has to be in the table, and no earlier than
@@ -199,33 +172,33 @@ static void test_sightings_that_cant_be_right(void) {
   fill_claim(&claim, 6);
   hailtwin_Assessment unseen = assess(&claim, season_days).ok;
 
-  for (size_t i = 0; i < season_days; i++) {
-    int64_t earliest = i == 0 ? 0 : unseen.days.data[i - 1].stage;
+  for (size_t day = 1; day <= season_days; day++) {
+    int64_t earliest = day == 1 ? seedling : unseen.days.data[day - 2].stage;
     for (int64_t stage = 0; stage <= stage_count; stage++) {
       fill_claim(&claim, 6);
-      see(&claim, i, stage);
-      int64_t ahead = (stage == 0 ? 0 : maize_stages[stage - 1].ends_at) - DEGREES(10 * (i + 1));
+      see(claim.days, day, stage);
+      int64_t ahead = (stage == 0 ? 0 : maize_stages[stage - 1].ends_at) - DEGREES(10 * day);
       if (earliest <= stage && stage < stage_count && ahead <= 36250) {
-        expect_every_call_accepts(&claim);
+        expect_accepted(&claim);
       } else {
-        expect_every_call_refuses(&claim, "sightings_can_be_right");
+        expect_refused(&claim, "sightings_can_be_right");
       }
     }
   }
   hailtwin_drop_Assessment(&unseen);
 
   fill_claim(&claim, 6);
-  see(&claim, storm_day, -1);
-  expect_every_call_refuses(&claim, "isn't a valid Size");
-  see(&claim, storm_day, INT64_MAX);
-  expect_every_call_refuses(&claim, "isn't a valid Size");
+  see(claim.days, storm_day, -1);
+  expect_refused(&claim, "isn't a valid Size");
+  see(claim.days, storm_day, INT64_MAX);
+  expect_refused(&claim, "isn't a valid Size");
 
   // The warmth alone would allow the second of these.
   fill_claim(&claim, 6);
-  see(&claim, 20, 2);
-  expect_every_call_accepts(&claim);
-  see(&claim, 21, 1);
-  expect_every_call_refuses(&claim, "sightings_can_be_right");
+  see(claim.days, 21, stretching);
+  expect_accepted(&claim);
+  see(claim.days, 22, leafing);
+  expect_refused(&claim, "sightings_can_be_right");
 }
 
 // The maize has no grain until it silks, at 720 degree-days. It can lose the rest on any day.
@@ -234,13 +207,13 @@ static void test_grain_that_cant_be_lost(void) {
     Claim claim;
     fill_claim(&claim, 6);
     claim.days[i].hail = (hailtwin_Damage){.leaves = PERCENT(60), .plants = PERCENT(5)};
-    expect_every_call_accepts(&claim);
+    expect_accepted(&claim);
 
     claim.days[i].hail.grain = 1;
     if (10 * (i + 1) >= 720) {
-      expect_every_call_accepts(&claim);
+      expect_accepted(&claim);
     } else {
-      expect_every_call_refuses(&claim, "lost_grain_can_be_right");
+      expect_refused(&claim, "lost_grain_can_be_right");
     }
   }
 }
@@ -277,7 +250,7 @@ static void *assess_repeatedly(void *expected) {
     hailtwin_Losses losses = losses_of(&shared_claim);
     assert(memcmp(&losses, expected, sizeof losses) == 0);
 
-    hailtwin_DaySlice known = {shared_claim.days, storm_day + 1};
+    hailtwin_DaySlice known = {shared_claim.days, storm_day};
     hailtwin_ForecastOrNotRipe result = hailtwin_forecast(
         &shared_claim.field, &shared_claim.crop, known, (hailtwin_OutlookSlice){&shared_year, 1});
     assert(result.kind == hailtwin_ForecastOrNotRipe_ok);
