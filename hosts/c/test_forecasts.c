@@ -112,6 +112,16 @@ static void test_unequal_weights(void) {
   assert(latest.losses.hail == 36163 && range_is(3, 3, 1));
 }
 
+static void test_a_storm_that_is_a_gain_in_some_years(void) {
+  Summer stripped = dry;
+  stripped.days[54 - 1].hail.leaves = PERCENT(30);
+  forecast(first_days(&stripped, 60), THREE_YEARS(1, 1, 1));
+  assert(outcome(1)->losses.hail == 3442);
+  assert(outcome(2)->losses.hail == -952 && outcome(3)->losses.hail == -2060);
+  assert(harvests_are(latest.harvests, 83795, 83938, 128558, 132000));
+  assert(latest.losses.hail == 143 && range_is(3, 2, 1));
+}
+
 static void test_years_that_dont_ripen(void) {
   forecast(after_the_storm, OUTLOOKS(YEAR(dry_year, 3), YEAR(cool_year, 1)));
   assert(outcome(1)->ripened_on.is_some && !outcome(2)->ripened_on.is_some);
@@ -209,6 +219,7 @@ int main(void) {
   test_the_dry_outlook_alone();
   test_three_years();
   test_unequal_weights();
+  test_a_storm_that_is_a_gain_in_some_years();
   test_years_that_dont_ripen();
   test_no_days_known();
   test_every_day_known();

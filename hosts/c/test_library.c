@@ -218,6 +218,14 @@ static void test_grain_that_cant_be_lost(void) {
   }
 }
 
+static void test_a_wrong_sighting_is_named_before_an_earlier_days_grain(void) {
+  Claim claim;
+  fill_claim(&claim, 6);
+  claim.days[0].hail.grain = 1;
+  see(claim.days, storm_day, seedling);
+  expect_refused(&claim, "sightings_can_be_right");
+}
+
 static void test_memory(void) {
   Claim claim;
   fill_claim(&claim, 1);
@@ -230,6 +238,22 @@ static void test_memory(void) {
   assert(heap.size > 0);
   hailtwin_free_heap(&heap);
   assert(heap.size == 0);
+}
+
+static void test_a_freed_heap_is_lost_until_it_is_zeroed(void) {
+  Claim claim;
+  fill_claim(&claim, 6);
+  hailtwin_Heap heap = {0};
+  hailtwin_AssessmentOrNotRipe result;
+  assert(hailtwin_TRY(&heap, result = assess(&claim, season_days)) == hailtwin_RETURNED);
+  assert(result.kind == hailtwin_AssessmentOrNotRipe_ok && result.ok.losses.hail == 33000);
+  hailtwin_free_heap(&heap);
+  assert(hailtwin_TRY(&heap, assess(&claim, season_days)) == hailtwin_HEAP_LOST);
+
+  heap = (hailtwin_Heap){0};
+  assert(hailtwin_TRY(&heap, result = assess(&claim, season_days)) == hailtwin_RETURNED);
+  assert(result.kind == hailtwin_AssessmentOrNotRipe_ok && result.ok.losses.hail == 33000);
+  hailtwin_free_heap(&heap);
 }
 
 static hailtwin_Losses losses_of(const Claim *claim) {
@@ -344,7 +368,9 @@ int main(void) {
   test_the_limits_on_a_days_water();
   test_sightings_that_cant_be_right();
   test_grain_that_cant_be_lost();
+  test_a_wrong_sighting_is_named_before_an_earlier_days_grain();
   test_memory();
+  test_a_freed_heap_is_lost_until_it_is_zeroed();
   test_threads_share_tables();
   test_the_largest_claim();
   puts("the library's tests in C passed");

@@ -210,6 +210,19 @@ static void test_grain_lost_as_silking_begins(void) {
   assert(harvests_are(settled.harvests, 39150, 78300, 66000, 132000));
 }
 
+static void test_grain_lost_after_an_earlier_days_sighting(void) {
+  Summer early = wet;
+  see(early.days, 60, silking);
+  SETTLE(maize, early, {62, .grain = 50});
+  assert(harvests_are(settled.harvests, 66000, 132000, 66000, 132000));
+}
+
+static void test_grain_lost_from_a_ripe_crop(void) {
+  SETTLE(maize, dry, {143, .grain = 10});
+  assert(first_ripe_on(141) && settled.losses.hail == 7830);
+  assert(harvests_are(settled.harvests, 70470, 78300, 118800, 132000));
+}
+
 static void test_leaves_lost_where_their_chart_has_none(void) {
   SETTLE(maize, wet, {20, .leaves = 60});
   assert(on(20)->hail_harm == 0 && settled.harvests.actual == 131778);
@@ -264,6 +277,8 @@ int main(void) {
   test_a_sighting_moves_a_later_storm_into_another_stage();
   test_a_crop_that_is_held_back();
   test_grain_lost_as_silking_begins();
+  test_grain_lost_after_an_earlier_days_sighting();
+  test_grain_lost_from_a_ripe_crop();
   test_leaves_lost_where_their_chart_has_none();
   test_denting_seen_too_early();
   test_a_sighting_that_adds_exactly_a_quarter();
