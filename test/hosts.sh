@@ -1,154 +1,9 @@
 #!/bin/sh
-# Builds the library for C, and tests it from there. It runs in the package's folder.
-set -eu
+# Tests the README's examples and the sample caller's forecasts.
+. test/helpers.sh
 
-work=$(mktemp -d)
-trap 'rm -rf "$work"' EXIT
-stet build --lib c hailtwin.stet -o "$work"
-
-compile() {
-  cc -O2 -Wall -Wextra -Werror -iquote "$work" "hosts/c/$1.c" "$work/libhailtwin.a" \
-    -pthread -lm -o "$work/$1"
-}
-
-compile test_library
-"$work/test_library"
-
-season=hosts/c/dry-summer.txt
-compile test_summers
-"$work/test_summers" < $season
-
-compile test_forecasts
-"$work/test_forecasts" < $season
-
-compile adjust
-"$work/adjust" < $season > "$work/report"
-diff hosts/c/dry-summer.expected "$work/report"
-
-# Succeeds if a file has just one line, which contains this text.
-says() {
-  { read -r said && ! read -r _; } < "$2" && [ "${said#*"$1"}" != "$said" ]
-}
-
-# Expects the season, changed by a sed command, to be refused with one message and no report.
-# An @ stands for a zero byte.
-refuses() {
-  status=0
-  sed "$1" $season | tr @ '\000' | "$work/adjust" > "$work/report" 2> "$work/message" ||
-    status=$?
-  if [ $status -ne 1 ] || [ -s "$work/report" ] || ! says "$2" "$work/message"; then
-    echo "after '$1', expected '$2', but it exited with $status and said: $(cat "$work/message")"
-    exit 1
-  fi
-}
-
-refuses '5s/.*/10 20 0/' 'line 5: expected 4 or 7 numbers'
-refuses '5s/.*/10 20 0 4 1 2 3 4/' 'line 5: expected 4 or 7 numbers'
-refuses '5s/.*/10 20 none 4/' 'line 5: expected 4 or 7 numbers'
-refuses '5s/.*/10 20 0-4/' 'line 5: expected 4 or 7 numbers'
-refuses '5s/.*/10 20 nan 4/' 'line 5: expected 4 or 7 numbers'
-refuses '5s/.*/10 20 1e30 4/' 'line 5: expected 4 or 7 numbers'
-refuses '5s/.*/-9999 20 0 4/' "isn't a valid Temperature"
-refuses '82s/5.8$/999.9/' "isn't a valid DailyEvaporation"
-refuses '82s/ 0 / 999.9 /' "isn't a valid DailyRain"
-refuses '5s/.*/10 20 0 4 101 0 0/' "isn't a valid Share"
-refuses '78s/ 55/@55/' 'line 78: has a zero byte'
-refuses '100,$d' "the crop isn't ripe"
-refuses 'd' 'it has had 0 of 1450 degree-days'
-
-# Two lines of notes come first, so line 62 is day 60.
-for ending in tasseling Silking silk silkings 'silking silking' 'silking 55 5 4' '55 silking' \
-  '55 5 4 1 silking' '55 5 4silking' '55 5 4 tasseling'; do
-  refuses "62s/\$/ $ending/" 'line 62: expected 4 or 7 numbers'
-done
-refuses '62s/.*/silking/' 'line 62: expected 4 or 7 numbers'
-refuses '62s/$/ leafing/' 'line 62: the crop passed leafing on line 57'
-
-# A day that the library refuses is named by its line.
-no_storm='78s/ 55 5 4$//'
-refuses "$no_storm; 74s/\$/ 80 0 0 stretching/" 'line 74: the crop passed stretching on line 73'
-refuses "$no_storm; 72s/\$/ 0 0 50/" "line 72: grain can't be lost while stretching"
-refuses '78s/$/ denting/' 'line 78: the stage is too far ahead of the warmth'
-refuses '82s/5.8$/999.9/' 'line 82: '
-refuses '82s/5.8$/999.9/; 62s/$/ denting/' 'line 62: the stage is too far ahead of the warmth'
-
-# On every day, each stage is seen and grain is lost. This works out from the temperatures which of
-# those are refused, and why. With a blank after each line, no line's number is its day's.
-sed G $season | awk '
-  function useful(t) { return t < 10 ? 0 : t > 30 ? 2000 : int(t * 100 + 0.5) - 1000 }
-  function refuse(ending, why) { print NR "|" ending "|" why }
-  BEGIN {
-    split("seedling leafing stretching silking filling denting", name)
-    split("0 25000 50000 72000 90000 125000", begins)
-    stage = 1
-  }
-  /^#/ || NF == 0 { next }
-  {
-    warmth += int((useful($1) + useful($2)) / 2)
-    for (seen = 1; seen <= 6; seen++) {
-      if (seen < stage) refuse(name[seen], "the crop passed " name[seen] " on line " passed[seen])
-      ahead = begins[seen] - warmth
-      if (ahead > 36250) refuse(name[seen], "the stage is too far ahead of the warmth")
-    }
-    if (stage == 3) refuse("0 0 1 stretching", "grain can\047t be lost while stretching")
-    while (stage < 6 && warmth >= begins[stage + 1]) passed[stage++] = NR
-    if (stage < 4) refuse("0 0 1", "grain can\047t be lost while " name[stage])
-  }' > "$work/wrong"
-
-sed G $season > "$work/spaced"
-sample=$season season=$work/spaced
-while IFS='|' read -r line ending why; do
-  refuses "${line}s/\$/ $ending/" "line $line: $why,"
-done < "$work/wrong"
+work=$build
 season=$sample
-
-# The crop can also pass a stage by being seen in a later one, or be held back from passing it.
-refuses '62s/$/ filling/; 70s/$/ silking/' 'line 70: the crop passed silking on line 62,'
-refuses '73s/$/ stretching/; 76s/$/ stretching/' 'line 76: the crop passed stretching on line 74,'
-
-# Expects the season, changed by a sed command, to give these four harvests, to within 15 kg.
-harvests() {
-  sed "$1" $season | "$work/adjust" > "$work/report"
-  grep -A 3 '^Harvest' "$work/report" | awk -v expected="$2" '
-    BEGIN { split(expected, kilograms) }
-    ($(NF - 1) - kilograms[NR]) ^ 2 <= 15 ^ 2 { right++ }
-    END { exit right != 4 }' || { echo "after '$1', expected $2: $(cat "$work/report")"; exit 1; }
-}
-
-harvests '78s/ 55 5 4$//; 70s/$/ 55 5 4 silking/' '46993 79215 62190 132000'
-harvests '62s/$/ silking/' '61579 87499 84108 132000'
-harvests "62s/\$/$(printf '\tsilking \r')/" '61579 87499 84108 132000'
-
-# Every stage's name is read, and sightings that agree with the warmth change nothing.
-sed '3s/$/ seedling/; 42s/$/ leafing/; 62s/$/ stretching/; 78s/$/ silking/; 92s/$/ filling/
-  145s/$/ denting/' $season | "$work/adjust" > "$work/report"
-diff hosts/c/dry-summer.expected "$work/report"
-
-# Zeros can land on any line, even a note, and can swallow its end and the day that follows. So can
-# a carriage return, which other programs take for a line's end.
-cr=$(printf '\r')
-line=1
-while [ $line -lt "$(wc -l < $season)" ]; do
-  for zeros in 's/^./@/' 's/.$/@/' 'N;s/\n/@/' 'N;s/./@/g'; do
-    refuses "$line{$zeros;}" "line $line: has a zero byte"
-  done
-  for stray in "s/^/$cr/" "s/ /$cr/" "s/\$/$cr # a note/" "N;s/\\n/$cr/"; do
-    refuses "$line{$stray;}" "line $line: has more text after a carriage return"
-  done
-  line=$((line + 1))
-done
-
-# Only blanks follow these, so nothing goes unread.
-for ending in "$cr" "$cr$cr" "$cr "; do
-  sed "s/\$/$ending/" $season | "$work/adjust" | diff hosts/c/dry-summer.expected -
-done
-
-# If the tables are at fault, no line is blamed.
-mkdir "$work/wrong-tables"
-sed 's/.area = 120000/.area = -1/' hosts/c/maize.h > "$work/wrong-tables/maize.h"
-cp hosts/c/adjust.c "$work/wrong-tables"
-(cd "$work/wrong-tables" && cc -iquote .. adjust.c ../libhailtwin.a -pthread -lm -o adjust)
-(work=$work/wrong-tables && refuses '' "can't assess this season: Where at hailtwin.stet")
 
 # The README's forecast runs as shown. Its first four indented lines are commands, and the rest are
 # the end of what they print.
@@ -210,7 +65,7 @@ refuses_forecast() {
   shift
   status=0
   ./adjust "$@" < known > report 2> message || status=$?
-  if [ $status -ne 1 ] || [ -s report ] || ! says "$message" message; then
+  if [ $status -ne 1 ] || [ -s report ] || ! says message "$message"; then
     echo "expected '$message', but it exited with $status and said: $(cat message)"
     exit 1
   fi
