@@ -6,20 +6,24 @@ the crop's table and the damage that was seen, and keep the policies and payment
 
 ## Try it
 
-    stet release hailtwin.stet --lib c -o dist/c
-    cc -O2 -iquote dist/c hosts/c/adjust.c dist/c/libhailtwin.a -pthread -lm -o dist/adjust
-    dist/adjust < hosts/c/dry-summer.txt
+```sh
+stet release hailtwin.stet --lib c -o dist/c
+cc -O2 -iquote dist/c hosts/c/adjust.c dist/c/libhailtwin.a -pthread -lm -o dist/adjust
+dist/adjust < hosts/c/dry-summer.txt
+```
 
 That prints the condition of 12 hectares of maize through a dry summer with one storm, and then:
 
-    Harvest                        44142 kg
-      without the hail             78300 kg
-      without the dry weather      66573 kg
-      without either              132000 kg
-    Loss                           87858 kg
-      to hail                      34158 kg
-      to dry weather               22431 kg
-      shared                       31269 kg
+```text
+Harvest                        44142 kg
+  without the hail             78300 kg
+  without the dry weather      66573 kg
+  without either              132000 kg
+Loss                           87858 kg
+  to hail                      34158 kg
+  to dry weather               22431 kg
+  shared                       31269 kg
+```
 
 The **hail** loss is what the field would have gained without the hail, in the same weather. The
 **dry-weather** loss is what it would have gained with enough water, after the same hail. The
@@ -32,18 +36,22 @@ The crop is often a few days off what the station's warmth says. Any day can car
 the stage that was seen in the field that day. For the sample caller, end the day's line with the
 stage's name. This says that the crop was already silking on day 60, which is line 62:
 
-    sed '62s/$/ silking/' hosts/c/dry-summer.txt | dist/adjust
+```sh
+sed '62s/$/ silking/' hosts/c/dry-summer.txt | dist/adjust
+```
 
 The storm on day 76 then falls in filling, and takes 13.8% for good instead of 23.4%:
 
-    Harvest                        61575 kg
-      without the hail             87496 kg
-      without the dry weather      84108 kg
-      without either              132000 kg
-    Loss                           70425 kg
-      to hail                      25921 kg
-      to dry weather               22533 kg
-      shared                       21971 kg
+```text
+Harvest                        61575 kg
+  without the hail             87496 kg
+  without the dry weather      84108 kg
+  without either              132000 kg
+Loss                           70425 kg
+  to hail                      25921 kg
+  to dry weather               22533 kg
+  shared                       21971 kg
+```
 
 - That day, all four twins are in the stage that was seen, and its charts judge any storm.
 - If the warmth agrees, nothing changes. Otherwise it ends the day at the nearest figure in that
@@ -66,27 +74,31 @@ Ten days after the sample's storm, hail has only cost 16,467 kg so far. To say w
 come to, finish the season in the weather of other years, which are called outlooks. This makes up a
 wet year and a rainless one, and gives them with the dry one, when 86 days are known:
 
-    head -n 88 hosts/c/dry-summer.txt > dist/so-far.txt
-    awk '!/^#/ { print $1, $2, 20, $4 }' hosts/c/dry-summer.txt > dist/wet.txt
-    awk '!/^#/ { print $1, $2, 0, $4 }' hosts/c/dry-summer.txt > dist/rainless.txt
-    dist/adjust dist/wet.txt dist/rainless.txt hosts/c/dry-summer.txt < dist/so-far.txt
+```sh
+head -n 88 hosts/c/dry-summer.txt > dist/so-far.txt
+awk '!/^#/ { print $1, $2, 20, $4 }' hosts/c/dry-summer.txt > dist/wet.txt
+awk '!/^#/ { print $1, $2, 0, $4 }' hosts/c/dry-summer.txt > dist/rainless.txt
+dist/adjust dist/wet.txt dist/rainless.txt hosts/c/dry-summer.txt < dist/so-far.txt
+```
 
 That prints the known days, and then:
 
-    FORECAST: the expected settlement, if there's no more hail
-    Harvest                        44720 kg
-      without the hail             80224 kg
-      without the dry weather      66573 kg
-      without either              132000 kg
-    Loss                           87280 kg
-      to hail                      35504 kg
-      to dry weather               21853 kg
-      shared                       29923 kg
+```text
+FORECAST: the expected settlement, if there's no more hail
+Harvest                        44720 kg
+  without the hail             80224 kg
+  without the dry weather      66573 kg
+  without either              132000 kg
+Loss                           87280 kg
+  to hail                      35504 kg
+  to dry weather               21853 kg
+  shared                       29923 kg
 
-    Low hail loss                  20179 kg  dist/rainless.txt
-    Middle hail loss               34158 kg  hosts/c/dry-summer.txt
-    High hail loss                 52176 kg  dist/wet.txt
-    0 of 3 years didn't ripen
+Low hail loss                  20179 kg  dist/rainless.txt
+Middle hail loss               34158 kg  hosts/c/dry-summer.txt
+High hail loss                 52176 kg  dist/wet.txt
+0 of 3 years didn't ripen
+```
 
 - **A forecast assumes no more hail.** Any hail or sighting in the other years' files is ignored.
   Sightings on the known days count.
@@ -109,7 +121,9 @@ That prints the known days, and then:
 It then prints no report, and exits with 1. If a day is at fault, it names the first such line, in
 its input and then in each file in turn. Stretching seen on day 72 gives:
 
-    line 74: the crop passed stretching on line 73, and can't go back
+```text
+line 74: the crop passed stretching on line 73, and can't go back
+```
 
 Lines have no dates, so **a day that's left out or repeated can't be detected.** It moves every
 later day, and can put a storm in the wrong stage. Blank lines and notes don't count as days. Lines

@@ -1,21 +1,32 @@
 #!/bin/sh
-# Tests the README's examples.
+# Tests that the README's examples run as shown.
 . test/helpers.sh
 
-work=$build
-season=$sample
+# block HEADING LANGUAGE prints what's fenced in that language under that heading.
+block() {
+  awk -v heading="$1" -v language="$2" '
+    /^```/ { fence = substr($0, 4); next }
+    fence == "" && sub(/^#+ /, "") { section = $0 }
+    section == heading && fence == language { print; found = 1 }
+    END { exit !found }' "$project/README.md" || fail "README.md has no $2 block under '$1'"
+}
 
-# The README's forecast runs as shown. Its first four indented lines are commands, and the rest are
-# the end of what they print.
-sed -n '/^## Forecast/,/^## When the caller/s/^    //p' README.md > "$work/shown"
-mkdir -p "$work/dist" "$work/hosts/c"
-cp "$work/adjust" "$work/dist"
-cp $season "$work/hosts/c"
-(cd "$work" && head -n 4 shown | sh -e > report)
-sed -n '/^FORECAST/,$p' "$work/report" | grep . > "$work/printed"
-tail -n +5 "$work/shown" | diff - "$work/printed"
+# Expects what a section's commands print to end with its text. They run in a copy of what the
+# README has built by then, with this script's build standing in for the release.
+runs_as_shown() {
+  mkdir dist
+  ln -s "$build" dist/c
+  ln -s "$project/hosts" hosts
+  cp adjust dist
 
-# So does its sighting, which has one command.
-sed -n '/^## Give the stage/,/^## Forecast/s/^    //p' README.md > "$work/shown"
-(cd "$work" && head -n 1 shown | sh -e | sed -n '/^Harvest/,$p' > printed)
-tail -n +2 "$work/shown" | diff - "$work/printed"
+  block "$1" sh > commands
+  block "$1" text > shown
+  sh -e commands > printed
+  tail -n "$(wc -l < shown)" printed | diff shown -
+}
+
+the_sighting_runs() { runs_as_shown 'Give the stage that was seen'; }
+
+the_forecast_runs() { runs_as_shown 'Forecast before harvest'; }
+
+run_checks the_sighting_runs the_forecast_runs
