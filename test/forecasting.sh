@@ -170,6 +170,24 @@ each_year_needs_a_day() {
   done
 }
 
+a_negative_loss_has_its_sign() {
+  write_years
+  sample_with '56s/$/ 30 0 0/; 62q' | ./adjust wet rainless dry > report
+  has_line report '  to hail  *143 kg'
+  has_line report 'Low hail loss  *-2060 kg  dry'
+  has_line report 'Middle hail loss  *-952 kg  rainless'
+  has_line report 'High hail loss  *3442 kg  wet'
+}
+
+a_finished_season_is_forecast_as_it_was_settled() {
+  sed -n 3p "$sample" > first-day
+  ./adjust first-day < "$sample" > report
+  grep -A 7 '^Harvest' "$sample_report" > settled
+  grep -A 7 '^Harvest' report | diff settled -
+  has_line report '  to hail  *34158 kg'
+  has_line report "0 of 1 years didn't ripen"
+}
+
 run_checks \
   three_years_are_forecast \
   another_years_hail_and_sightings_are_ignored \
@@ -184,4 +202,6 @@ run_checks \
   a_year_that_is_cut_short_counts \
   each_unripe_year_is_listed \
   a_forecast_needs_a_known_day \
-  each_year_needs_a_day
+  each_year_needs_a_day \
+  a_negative_loss_has_its_sign \
+  a_finished_season_is_forecast_as_it_was_settled

@@ -66,6 +66,21 @@ blanks_may_follow_a_carriage_return() {
   done
 }
 
+no_damage_and_no_last_line_feed_change_nothing() {
+  printf %s "$(sample_with '40s/$/ 0 0 0/')" | prints_the_samples_report
+}
+
+a_note_has_to_begin_its_line() {
+  sample_with '2s/^/ /' | refuses 'line 2: expected 4 or 7 numbers'
+}
+
+a_report_that_cant_be_written_is_a_failure() {
+  status=0
+  ./adjust < "$sample" > /dev/full 2> message || status=$?
+  [ $status -eq 1 ] || fail "it exited with $status"
+  has_line message "can't write the report: .*"
+}
+
 run_checks \
   the_sample_is_settled \
   a_day_has_4_or_7_numbers \
@@ -73,4 +88,7 @@ run_checks \
   a_sighting_is_read \
   every_stages_name_is_read \
   no_stray_byte_hides_a_day \
-  blanks_may_follow_a_carriage_return
+  blanks_may_follow_a_carriage_return \
+  no_damage_and_no_last_line_feed_change_nothing \
+  a_note_has_to_begin_its_line \
+  a_report_that_cant_be_written_is_a_failure

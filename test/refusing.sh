@@ -74,10 +74,20 @@ no_line_is_blamed_for_wrong_tables() {
   refuses "can't assess this season: Where at hailtwin.stet" < "$sample"
 }
 
+a_number_is_blamed_first_then_the_sighting_then_the_grain() {
+  sample_with '22s/.*/10 20 999.9 4 0 0 50 denting/' | refuses "isn't a valid DailyRain"
+  has_line message 'line 22: .*'
+  sample_with '22s/.*/10 20 0 4 0 0 50 denting/' |
+    refuses 'line 22: the stage is too far ahead of the warmth'
+  sample_with '22s/.*/10 20 0 4 0 0 50 leafing/' |
+    refuses "line 22: grain can't be lost while leafing"
+}
+
 run_checks \
   a_number_out_of_range_is_refused \
   an_unripe_crop_is_refused \
   a_refused_day_is_named_by_its_line \
   every_wrong_sighting_or_grain_is_explained \
   a_sighting_moves_the_line_where_a_stage_was_passed \
-  no_line_is_blamed_for_wrong_tables
+  no_line_is_blamed_for_wrong_tables \
+  a_number_is_blamed_first_then_the_sighting_then_the_grain
