@@ -50,6 +50,7 @@ every_stages_name_is_read() {
 # Zeros can land on any line, even a note, and can swallow its end and the day that follows. So can
 # a carriage return, which other programs take for a line's end.
 no_stray_byte_hides_a_day() {
+  sample_with '78s/ 55/@55/' | refuses 'line 78: has a zero byte'
   for line in $(seq $(($(wc -l < "$sample") - 1))); do
     for zeros in 's/^./@/' 's/.$/@/' 'N;s/\n/@/' 'N;s/./@/g'; do
       sample_with "$line{$zeros;}" | refuses "line $line: has a zero byte"
