@@ -18,16 +18,16 @@
 #include "refusal.h"
 #include "report.h"
 
-static bool adjust(Season *season) {
-  hailtwin_DaySlice days = first_days(season, season->count);
+// Settles the claim for a finished season.
+static bool adjust(Input *input) {
+  hailtwin_DaySlice days = {input->season.days, input->season.reading.count};
 
   // Outside hailtwin_TRY, a number that's out of range would abort the program.
   hailtwin_Heap heap = {0};
   hailtwin_AssessmentOrNotRipe result;
   if (hailtwin_TRY(&heap, result = hailtwin_assess(&twelve_hectares, &maize, days)) !=
       hailtwin_RETURNED) {
-    if (report_first_problem(season, 1)) return false;
-    fprintf(stderr, "can't assess this season: %s\n", hailtwin_stopped());
+    report_stopped_call("can't assess this season", input);
     return false;
   }
 
@@ -44,22 +44,33 @@ static bool adjust(Season *season) {
   return is_ripe;
 }
 
-// `seasons` has the known days, and then each outlook's file.
-static bool forecast(Season *seasons, hailtwin_OutlookSlice outlooks, char **names) {
-  hailtwin_DaySlice known = first_days(&seasons[0], seasons[0].count);
+// Forecasts the claim, by finishing the season in each other year's weather.
+static bool forecast(Input *input) {
+  hailtwin_Outlook *years = calloc(input->year_count, sizeof *years);
+  if (years == NULL) {
+    fputs("out of memory\n", stderr);
+    return false;
+  }
+  for (size_t i = 0; i < input->year_count; i++) {
+    years[i] = as_outlook(&input->years[i], input->years[i].reading.count);
+  }
+
+  hailtwin_DaySlice known = {input->season.days, input->season.reading.count};
+  hailtwin_OutlookSlice outlooks = {years, input->year_count};
   hailtwin_Heap heap = {0};
   hailtwin_ForecastOrNotRipe result;
-  if (hailtwin_TRY(&heap, result = hailtwin_forecast(&twelve_hectares, &maize, known, outlooks)) !=
-      hailtwin_RETURNED) {
-    if (report_first_problem(seasons, 1 + outlooks.size)) return false;
-    fprintf(stderr, "can't forecast this season: %s\n", hailtwin_stopped());
+  hailtwin_TryStatus status =
+      hailtwin_TRY(&heap, result = hailtwin_forecast(&twelve_hectares, &maize, known, outlooks));
+  free(years);
+  if (status != hailtwin_RETURNED) {
+    report_stopped_call("can't forecast this season", input);
     return false;
   }
 
   bool ripens = result.kind == hailtwin_ForecastOrNotRipe_ok;
   if (ripens) {
     print_days(result.ok.days, known.data);
-    print_forecast(&result.ok, outlooks.data, names);
+    print_forecast(&result.ok, input->years);
   } else {
     report_unripe("the crop isn't ripe in any of these years: it has at most", result.failed);
   }
@@ -68,40 +79,16 @@ static bool forecast(Season *seasons, hailtwin_OutlookSlice outlooks, char **nam
   return ripens;
 }
 
-static bool forecast_from_files(Season *seasons, size_t count, char **names) {
-  hailtwin_Outlook *outlooks = calloc(count - 1, sizeof *outlooks);
-  if (outlooks == NULL) {
-    fputs("out of memory\n", stderr);
-    return false;
-  }
-
-  for (size_t i = 1; i < count; i++) outlooks[i - 1] = as_outlook(&seasons[i], seasons[i].count);
-  bool succeeded = forecast(seasons, (hailtwin_OutlookSlice){outlooks, count - 1}, names);
-  free(outlooks);
-  return succeeded;
-}
-
 int main(int argc, char **argv) {
-  size_t count = argc > 1 ? (size_t)argc : 1;
-  Season *seasons = calloc(count, sizeof *seasons);  // Standard input's, and then each file's.
-  if (seasons == NULL) {
-    fputs("out of memory\n", stderr);
-    return 1;
-  }
-
-  bool succeeded = read_seasons(seasons, count, argv);
+  Input input = {0};
+  bool succeeded = read_input(&input, argv + 1, argc > 1 ? (size_t)argc - 1 : 0);
   if (succeeded) {
-    succeeded = count > 1 ? forecast_from_files(seasons, count, argv + 1) : adjust(seasons);
+    succeeded = input.year_count == 0 ? adjust(&input) : forecast(&input);
   } else {
-    report_first_problem(seasons, count);
+    report_first_problem(&input);
   }
+  free_input(&input);
 
-  for (size_t i = 0; i < count; i++) {
-    free(seasons[i].lines);
-    free(seasons[i].days);
-    free(seasons[i].weather);
-  }
-  free(seasons);
   if (fflush(stdout) != 0 || ferror(stdout)) {
     perror("can't write the report");
     return 1;

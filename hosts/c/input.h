@@ -15,15 +15,32 @@ enum { weather_columns = 4, all_columns = 7 };
 
 static const char blanks[] = " \t\r\n";
 
-// Standard input or a file, as far as it could be read.
+// How far standard input or a file could be read.
 typedef struct {
-  const char *name;           // Standard input's is NULL.
-  size_t count;               // How many days it has.
-  size_t *lines;              // The line that each day is on.
-  hailtwin_Day *days;         // Only standard input's are kept.
-  hailtwin_Weather *weather;  // A file has this instead.
-  char problem[128];          // Why the reading stopped short, or empty.
+  size_t count;       // How many days were read.
+  size_t *lines;      // The line that each is on.
+  char problem[128];  // Why the reading stopped short, or empty.
+} Reading;
+
+// Days with their hail and sightings.
+typedef struct {
+  hailtwin_Day *days;
+  Reading reading;
 } Season;
+
+// Another year's weather, and the name of its file.
+typedef struct {
+  const char *name;
+  hailtwin_Weather *weather;
+  Reading reading;
+} Year;
+
+// The season on standard input, and the years that the arguments name.
+typedef struct {
+  Season season;
+  Year *years;
+  size_t year_count;
+} Input;
 
 // Returns the stage that the rest of a line names, if that's all that it has.
 static hailtwin_IntOrNone parse_stage(const char *rest) {
@@ -66,21 +83,22 @@ static bool parse_day(const char *line, hailtwin_Day *day) {
 }
 
 // Returns false, for a reader to pass on.
-static bool give_up(Season *season, const char *problem) {
-  snprintf(season->problem, sizeof season->problem, "%s", problem);
+static bool give_up(Reading *reading, const char *problem) {
+  snprintf(reading->problem, sizeof reading->problem, "%s", problem);
   return false;
 }
 
 static bool make_room(Season *season, size_t capacity) {
   hailtwin_Day *days = realloc(season->days, capacity * sizeof *days);
   if (days != NULL) season->days = days;
-  size_t *lines = realloc(season->lines, capacity * sizeof *lines);
-  if (lines != NULL) season->lines = lines;
+  size_t *lines = realloc(season->reading.lines, capacity * sizeof *lines);
+  if (lines != NULL) season->reading.lines = lines;
   return days != NULL && lines != NULL;
 }
 
 // Returns false if it can't read them all, and keeps the days that came before the problem.
 static bool read_days(FILE *file, Season *season) {
+  Reading *reading = &season->reading;
   char *line = NULL;
   size_t line_capacity = 0, line_number = 0, capacity = 0;
   ssize_t length;
@@ -98,69 +116,89 @@ static bool read_days(FILE *file, Season *season) {
       break;
     }
     if (line[0] == '#' || line[strspn(line, blanks)] == '\0') continue;
-    if (season->count == capacity) {
+    if (reading->count == capacity) {
       capacity = 2 * capacity + 64;
       if (!make_room(season, capacity)) {
         problem = "out of memory";
         break;
       }
     }
-    if (!parse_day(line, &season->days[season->count])) {
+    if (!parse_day(line, &season->days[reading->count])) {
       problem = "expected 4 or 7 numbers, and then at most a stage's name";
       break;
     }
-    season->lines[season->count++] = line_number;
+    reading->lines[reading->count++] = line_number;
   }
 
   free(line);
   if (problem == NULL && !feof(file)) problem = "can't read any further";
   if (problem == NULL) return true;
-  snprintf(season->problem, sizeof season->problem, "line %zu: %s", line_number, problem);
+  snprintf(reading->problem, sizeof reading->problem, "line %zu: %s", line_number, problem);
   return false;
 }
 
 // Reads a season's weather, and leaves out its hail and its sightings.
-static bool read_outlook(const char *name, Season *year) {
+static bool read_year(const char *name, Year *year) {
   year->name = name;
   FILE *file = fopen(name, "r");
-  if (file == NULL) return give_up(year, strerror(errno));
-  bool succeeded = read_days(file, year);
+  if (file == NULL) return give_up(&year->reading, strerror(errno));
+  Season season = {0};
+  bool succeeded = read_days(file, &season);
   fclose(file);
 
-  // The library would count it as a crop that failed.
-  if (succeeded && year->count == 0) return give_up(year, "has no days");
-
-  year->weather = malloc(year->count * sizeof *year->weather);
-  if (year->weather == NULL && year->count > 0) {
-    year->count = 0;
-    return give_up(year, "out of memory");
+  year->reading = season.reading;
+  size_t count = season.reading.count;
+  year->weather = malloc(count * sizeof *year->weather);
+  if (year->weather != NULL) {
+    for (size_t i = 0; i < count; i++) year->weather[i] = season.days[i].weather;
   }
-  for (size_t i = 0; i < year->count; i++) year->weather[i] = year->days[i].weather;
-  free(year->days);
-  year->days = NULL;
+  free(season.days);
+  if (year->weather == NULL && count > 0) {
+    year->reading.count = 0;
+    return give_up(&year->reading, "out of memory");
+  }
+
+  // The library would count it as a crop that failed.
+  if (succeeded && count == 0) return give_up(&year->reading, "has no days");
   return succeeded;
 }
 
 // Reads standard input and then each file, up to the first that can't be used.
-static bool read_seasons(Season *seasons, size_t count, char **names) {
-  if (!read_days(stdin, &seasons[0])) return false;
+static bool read_input(Input *input, char **names, size_t name_count) {
+  if (!read_days(stdin, &input->season)) return false;
+  if (name_count == 0) return true;
 
   // The season itself may have been named, and its hail would be ignored.
-  if (count > 1 && seasons[0].count == 0) {
-    return give_up(&seasons[0], "standard input has no days: this program's arguments are other "
-                                "years, and the known days go on its input");
+  Reading *known = &input->season.reading;
+  if (known->count == 0) {
+    return give_up(known, "standard input has no days: this program's arguments are other years, "
+                          "and the known days go on its input");
   }
-  for (size_t i = 1; i < count; i++) {
-    if (!read_outlook(names[i], &seasons[i])) return false;
+
+  input->years = calloc(name_count, sizeof *input->years);
+  if (input->years == NULL) return give_up(known, "out of memory");
+  for (size_t i = 0; i < name_count; i++) {
+    input->year_count++;
+    if (!read_year(names[i], &input->years[i])) return false;
   }
   return true;
+}
+
+static void free_input(Input *input) {
+  free(input->season.days);
+  free(input->season.reading.lines);
+  for (size_t i = 0; i < input->year_count; i++) {
+    free(input->years[i].weather);
+    free(input->years[i].reading.lines);
+  }
+  free(input->years);
 }
 
 static hailtwin_DaySlice first_days(const Season *season, size_t count) {
   return (hailtwin_DaySlice){season->days, count};
 }
 
-static hailtwin_Outlook as_outlook(const Season *year, size_t count) {
+static hailtwin_Outlook as_outlook(const Year *year, size_t count) {
   return (hailtwin_Outlook){.weather = {year->weather, count, 0}, .weight = 1};
 }
 

@@ -6,6 +6,7 @@
 #include <stdio.h>
 
 #include "hailtwin.h"
+#include "input.h"
 #include "maize.h"
 
 static double as_percent(int64_t share) { return (double)share / hailtwin_percent; }
@@ -49,26 +50,26 @@ static void print_settlement(hailtwin_TwinsKilograms harvests, hailtwin_Losses l
   print_weight("  shared", losses.shared);
 }
 
-static void print_hail_loss(const char *label, hailtwin_OutcomeList years, char **names, size_t i) {
-  printf("%-28s %7" PRId64 " kg  %s\n", label, years.data[i].losses.hail, names[i]);
+static void print_hail_loss(const char *label, hailtwin_OutcomeList outcomes, const Year *years,
+                            size_t i) {
+  printf("%-28s %7" PRId64 " kg  %s\n", label, outcomes.data[i].losses.hail, years[i].name);
 }
 
-static void print_forecast(const hailtwin_Forecast *forecast, const hailtwin_Outlook *outlooks,
-                           char **names) {
+static void print_forecast(const hailtwin_Forecast *forecast, const Year *years) {
   puts("\nFORECAST: the expected settlement, if there's no more hail");
   print_settlement(forecast->harvests, forecast->losses);
 
   putchar('\n');
-  print_hail_loss("Low hail loss", forecast->outcomes, names, forecast->low);
-  print_hail_loss("Middle hail loss", forecast->outcomes, names, forecast->middle);
-  print_hail_loss("High hail loss", forecast->outcomes, names, forecast->high);
+  print_hail_loss("Low hail loss", forecast->outcomes, years, forecast->low);
+  print_hail_loss("Middle hail loss", forecast->outcomes, years, forecast->middle);
+  print_hail_loss("High hail loss", forecast->outcomes, years, forecast->high);
 
   // Each year's weight is 1.
   printf("%" PRId64 " of %zu years didn't ripen\n", forecast->unripe_weight,
          forecast->outcomes.size);
   for (size_t i = 0; i < forecast->outcomes.size; i++) {
     if (forecast->outcomes.data[i].ripened_on.is_some) continue;
-    printf("  %s: %zu days\n", names[i], outlooks[i].weather.size);
+    printf("  %s: %zu days\n", years[i].name, years[i].reading.count);
   }
 }
 
