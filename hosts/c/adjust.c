@@ -19,7 +19,7 @@
 #include "report.h"
 
 // Settles the claim for a finished season.
-static bool adjust(Input *input) {
+static bool adjust(const Input *input) {
   hailtwin_DaySlice days = {input->season.days, input->season.reading.count};
 
   // Outside hailtwin_TRY, a number that's out of range would abort the program.
@@ -45,7 +45,7 @@ static bool adjust(Input *input) {
 }
 
 // Forecasts the claim, by finishing the season in each other year's weather.
-static bool forecast(Input *input) {
+static bool forecast(const Input *input) {
   hailtwin_Outlook *years = calloc(input->year_count, sizeof *years);
   if (years == NULL) {
     fputs("out of memory\n", stderr);

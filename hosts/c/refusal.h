@@ -4,6 +4,7 @@
 #define REFUSAL_H
 
 #include <stdio.h>
+#include <stdlib.h>
 #include <string.h>
 
 #include "hailtwin.h"
@@ -64,9 +65,9 @@ static void explain_sighting(const Season *season, size_t day, hailtwin_DayRepor
   fprintf(stderr, "the stage is too far ahead of the warmth, so %s can't be right\n", stage);
 }
 
-// Says why the library refuses a day. To learn the crop's stages, it takes the fault out of that
-// day, and grows the season up to there.
-static void explain_refusal(Season *season, size_t day) {
+// Says why the library refuses a day. To learn the crop's stages, it grows a copy of the season up
+// to that day, with the fault taken out.
+static void explain_refusal(const Season *season, size_t day) {
   const char *rule = rule_broken_by_season(season, day + 1);
   bool is_sighting = strstr(rule, "sightings_can_be_right") != NULL;
   if (!is_sighting && strstr(rule, "lost_grain_can_be_right") == NULL) {
@@ -74,9 +75,16 @@ static void explain_refusal(Season *season, size_t day) {
     return;
   }
 
-  season->days[day].hail.grain = 0;
-  if (is_sighting) season->days[day].seen_stage.is_some = false;
-  hailtwin_DaySlice days = first_days(season, day + 1);
+  hailtwin_Day *mended = malloc((day + 1) * sizeof *mended);
+  if (mended == NULL) {
+    fputs("this day is refused, but can't say why: out of memory\n", stderr);
+    return;
+  }
+  memcpy(mended, season->days, (day + 1) * sizeof *mended);
+  mended[day].hail.grain = 0;
+  if (is_sighting) mended[day].seen_stage.is_some = false;
+
+  hailtwin_DaySlice days = {mended, day + 1};
   hailtwin_Heap heap = {0};
   hailtwin_Assessment so_far;
   if (hailtwin_TRY(&heap, so_far = hailtwin_assess_so_far(&twelve_hectares, &maize, days)) !=
@@ -89,9 +97,10 @@ static void explain_refusal(Season *season, size_t day) {
             maize_stage_names[so_far.days.data[day].stage]);
   }
   hailtwin_free_heap(&heap);
+  free(mended);
 }
 
-static bool report_season_problem(Season *season) {
+static bool report_season_problem(const Season *season) {
   const Reading *reading = &season->reading;
   size_t day = first_refused_day(rule_broken_by_season, season, reading->count);
   if (day < reading->count) {
@@ -121,7 +130,7 @@ static bool report_year_problem(const Year *year) {
 
 // Reports the first refused day or unreadable line, in the order read. Returns false if there's
 // none.
-static bool report_first_problem(Input *input) {
+static bool report_first_problem(const Input *input) {
   if (report_season_problem(&input->season)) return true;
   for (size_t i = 0; i < input->year_count; i++) {
     if (report_year_problem(&input->years[i])) return true;
@@ -130,7 +139,7 @@ static bool report_first_problem(Input *input) {
 }
 
 // Says why a call stopped. If no line is at fault, that's `problem` and the library's own reason.
-static void report_stopped_call(const char *problem, Input *input) {
+static void report_stopped_call(const char *problem, const Input *input) {
   if (!report_first_problem(input)) fprintf(stderr, "%s: %s\n", problem, hailtwin_stopped());
 }
 
