@@ -333,7 +333,7 @@ spec fn before_hail(
   require i < days.size
     and reports.size == days.size
     and eve_of(i, reports, soil).is_sound(soil, crop)
-    and crop.can_be_seen(eve_of(i, reports, soil).warmth, days[i].seen_stage)
+    and crop.is_in_sequence(eve_of(i, reports, soil).warmth, days[i].seen_stage)
 
   eve = eve_of(i, reports, soil)
   growth = crop.growth(eve.warmth, days[i].weather, days[i].seen_stage)

@@ -5,6 +5,10 @@ import ./hail { Charts, Damage }
 import ./units { Depth, Share, Temperature, Warmth, degree, percent, whole }
 import ./weather { Weather }
 
+// How far a sighting may move the warmth ahead of the weather's, out of what the crop needs to
+// ripen. The claims spell out this quarter for themselves, so that they check it.
+const sighting_reach = 25 * percent
+
 // One stage of a crop that has neither hail nor drought. `yield_built`, `cover` and `root_depth`
 // are their values at its end. Each moves there steadily from the stage before, or from 0 at
 // sowing.
@@ -97,9 +101,9 @@ pub fn Crop.stage_at(self, warmth: Warmth) -> Size {
   @stages.find_where(stage => warmth < stage.ends_at) else (@stages.size - 1)
 }
 
-// Says whether a day that begins with `before` of warmth can end in the stage that was `seen`, if
-// any was. The table has to have that stage, and the crop can't go back to it.
-pub fn Crop.can_be_seen(self, before: Warmth, seen: Size?) -> Bool {
+// Says whether the stage that was `seen`, if any was, is in the table and no earlier than the one
+// that `before` of warmth had reached. A sighting also has to pass `is_within_reach`.
+pub fn Crop.is_in_sequence(self, before: Warmth, seen: Size?) -> Bool {
   stage = seen else return true
   @stage_at(before) <= stage < @stages.size
 }
@@ -107,7 +111,7 @@ pub fn Crop.can_be_seen(self, before: Warmth, seen: Size?) -> Bool {
 // Returns the warmth since sowing at the end of a day that began with `before`. If a stage was
 // `seen`, it's the figure in that stage that's nearest to the weather's.
 pub fn Crop.warmth_after(self, before: Warmth, weather: Weather, seen: Size?) -> Warmth {
-  proved require before <= @ripe_at() and @can_be_seen(before, seen)
+  proved require before <= @ripe_at() and @is_in_sequence(before, seen)
 
   spec by_weather = min(before + @warmth_of(weather), @ripe_at())
 
@@ -125,13 +129,13 @@ pub fn Crop.warmth_after(self, before: Warmth, weather: Weather, seen: Size?) ->
   warmth.clamp(least, most)
 }
 
-// Says whether seeing this stage, if any was `seen`, leaves the warmth at most a quarter of the
-// season ahead of where the day's weather would have.
+// Says whether seeing this stage, if any was `seen`, leaves the warmth at most `sighting_reach`
+// ahead of where the day's weather would have.
 pub fn Crop.is_within_reach(self, before: Warmth, weather: Weather, seen: Size?) -> Bool {
-  proved require before <= @ripe_at() and @can_be_seen(before, seen)
+  proved require before <= @ripe_at() and @is_in_sequence(before, seen)
 
   ahead = @warmth_after(before, weather, seen) - @warmth_after(before, weather, none)
-  4 * ahead <= @ripe_at()
+  ahead * whole <= sighting_reach * @ripe_at()
 }
 
 // Says whether a crop with this much warmth can suffer this damage. It has no grain to lose at a
@@ -179,7 +183,7 @@ fn Stage.shape(self) -> Shape {
 // Returns the day that follows `before` of warmth since sowing, on which a stage may have been
 // `seen`.
 pub fn Crop.growth(self, before: Warmth, weather: Weather, seen: Size? = none) -> Growth {
-  proved require before <= @ripe_at() and @can_be_seen(before, seen)
+  proved require before <= @ripe_at() and @is_in_sequence(before, seen)
   claim result.warmth == @warmth_after(before, weather, seen)
   claim result.stage == @stage_at(result.warmth) and result.stage >= @stage_at(before)
   claim result.yield_gain == @shape_at(result.warmth).yield_built - @shape_at(before).yield_built

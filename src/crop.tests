@@ -86,9 +86,9 @@ test warmth_when_seen {
   30_000, 2 => 30_000
 }
 
-fn is_believed(before: Warmth, seen: Size) -> Bool { sample_crop().can_be_seen(before, seen) }
+fn is_in_sequence(before: Warmth, seen: Size) -> Bool { sample_crop().is_in_sequence(before, seen) }
 
-test is_believed {
+test is_in_sequence {
   0, 2      => true
   0, 3      => false
   9999, 0   => true

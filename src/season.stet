@@ -47,7 +47,7 @@ pub data Ending { last: DayReport, ripened_on: Size? }
 pub fn sightings_can_be_right(crop: Crop, days: [Day]) -> Bool {
   claim result == every i, day in days {
     before = warmth_by(i, crop, days)
-    crop.can_be_seen(before, day.seen_stage)
+    crop.is_in_sequence(before, day.seen_stage)
       and crop.is_within_reach(before, day.weather, day.seen_stage)
   }
 
@@ -55,7 +55,7 @@ pub fn sightings_can_be_right(crop: Crop, days: [Day]) -> Bool {
   for today, day in days {
     invariant warmth == warmth_by(today, crop, days)
 
-    if not crop.can_be_seen(warmth, day.seen_stage) { return false }
+    if not crop.is_in_sequence(warmth, day.seen_stage) { return false }
     if not crop.is_within_reach(warmth, day.weather, day.seen_stage) { return false }
     warmth = crop.warmth_after(warmth, day.weather, day.seen_stage)
   }
@@ -155,7 +155,7 @@ pub fn DayReport.at_sowing(soil: Soil) -> DayReport {
 }
 
 fn DayReport.next(self, soil: Soil, crop: Crop, day: Day) -> DayReport {
-  proved require @is_sound(soil, crop) and crop.can_be_seen(@warmth, day.seen_stage)
+  proved require @is_sound(soil, crop) and crop.is_in_sequence(@warmth, day.seen_stage)
   claim result.is_sound(soil, crop)
   claim result.follows(self, day, soil, crop)
   claim result.is_grown_from(self, day, soil, crop)
@@ -200,7 +200,7 @@ pub spec fn eve_of(i: Int, reports: [DayReport], soil: Soil) -> DayReport {
   if i == 0 { DayReport.at_sowing(soil) } else { reports[i - 1] }
 }
 
-// Returns the warmth after `n` days. It stands still on a day whose stage can't be seen.
+// Returns the warmth after `n` days. It stands still on a day whose sighting is out of sequence.
 pub spec fn warmth_by(n: Int, crop: Crop, days: [Day]) -> Warmth {
   require 0 <= n <= days.size
   decreases n
@@ -209,7 +209,7 @@ pub spec fn warmth_by(n: Int, crop: Crop, days: [Day]) -> Warmth {
   if n == 0 { return 0 }
   before = warmth_by(n - 1, crop, days)
   day = days[n - 1]
-  if not crop.can_be_seen(before, day.seen_stage) { return before }
+  if not crop.is_in_sequence(before, day.seen_stage) { return before }
   crop.warmth_after(before, day.weather, day.seen_stage)
 }
 
@@ -259,7 +259,7 @@ pub spec fn got_all_it_needed(reports: [DayReport], days: [Day], soil: Soil, cro
   reports.size == days.size and every i, report in reports {
     eve = eve_of(i, reports, soil)
     eve.warmth <= crop.ripe_at()
-      and crop.can_be_seen(eve.warmth, days[i].seen_stage)
+      and crop.is_in_sequence(eve.warmth, days[i].seen_stage)
       and report.twins.actual.flows.uptake == need_of(eve.twins.actual, eve, days[i], crop)
   }
 }
@@ -304,7 +304,7 @@ spec fn all_of(twins: Twins<Condition>) -> [Condition; 4] {
 
 // How every day's report relates to the one before it.
 pub spec fn DayReport.follows(self, eve: DayReport, day: Day, soil: Soil, crop: Crop) -> Bool {
-  crop.can_be_seen(eve.warmth, day.seen_stage)
+  crop.is_in_sequence(eve.warmth, day.seen_stage)
     and @warmth == crop.warmth_after(eve.warmth, day.weather, day.seen_stage)
     and @stage >= eve.stage
     and (day.seen_stage is none or day.seen_stage == @stage)

@@ -104,13 +104,13 @@ test "a storm is judged at the stage that was seen, and later days go on from th
 
 // Each pair is a day and the stage that was seen on it. Left alone, the crop flowers on day 9, and
 // fills on day 19. A quarter of its season is seven and a half days.
-fn is_accepted(sightings: [(Int, Int)]) -> Bool {
+fn can_have_sightings(sightings: [(Int, Int)]) -> Bool {
   var days = mild_season(5)
   for (day, stage) in sightings { days[day].seen_stage = stage }
   sightings_can_be_right(sample_crop(), days)
 }
 
-test is_accepted {
+test can_have_sightings {
   [(0, 2)]          => false
   [(1, 1)]          => false
   [(2, 1)]          => true
