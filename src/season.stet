@@ -42,6 +42,9 @@ pub data DayReport {
 // A season's last day, and the day on which its crop ripened, counting the first as 1.
 pub data Ending { last: DayReport, ripened_on: Size? }
 
+// The exports require the next two rules, and a refusal quotes the one that was broken. Callers,
+// such as hosts/c/refusal.h, tell them apart by those names, so don't rename or merge them.
+
 // Says whether each stage that was seen is in the table, no earlier than the day before's, and not
 // too far ahead of the warmth.
 pub fn sightings_can_be_right(crop: Crop, days: [Day]) -> Bool {
@@ -51,29 +54,31 @@ pub fn sightings_can_be_right(crop: Crop, days: [Day]) -> Bool {
       and crop.is_within_reach(before, day.weather, day.seen_stage)
   }
 
+  every_day_passes(crop, days, (day, before, _) => {
+    crop.is_within_reach(before, day.weather, day.seen_stage)
+  })
+}
+
+// Says whether grain is only lost on days that end in a stage whose chart has some to lose.
+pub fn lost_grain_can_be_right(crop: Crop, days: [Day]) -> Bool {
+  // The prover won't take a `proved require` on a function that an export's `require` calls.
+  require sightings_can_be_right(crop, days)
+  claim result == every i, day in days { crop.can_suffer(warmth_by(i + 1, crop, days), day.hail) }
+
+  every_day_passes(crop, days, (day, _, after) => crop.can_suffer(after, day.hail))
+}
+
+// Follows the warmth from sowing, and says whether each day is in sequence and passes `rule`, which
+// is given the warmth before and after it.
+fn every_day_passes(crop: Crop, days: [Day], rule: pure fn(Day, Warmth, Warmth) -> Bool) -> Bool {
   var warmth: Warmth = 0
   for today, day in days {
     invariant warmth == warmth_by(today, crop, days)
 
     if not crop.is_in_sequence(warmth, day.seen_stage) { return false }
-    if not crop.is_within_reach(warmth, day.weather, day.seen_stage) { return false }
-    warmth = crop.warmth_after(warmth, day.weather, day.seen_stage)
-  }
-
-  true
-}
-
-// Says whether grain is only lost on days that end in a stage whose chart has some to lose.
-pub fn lost_grain_can_be_right(crop: Crop, days: [Day]) -> Bool {
-  require sightings_can_be_right(crop, days)
-  claim result == every i, day in days { crop.can_suffer(warmth_by(i + 1, crop, days), day.hail) }
-
-  var warmth: Warmth = 0
-  for today, day in days {
-    invariant warmth == warmth_by(today, crop, days)
-
-    warmth = crop.warmth_after(warmth, day.weather, day.seen_stage)
-    if not crop.can_suffer(warmth, day.hail) { return false }
+    after = crop.warmth_after(warmth, day.weather, day.seen_stage)
+    if not rule(day, warmth, after) { return false }
+    warmth = after
   }
 
   true
