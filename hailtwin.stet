@@ -3,26 +3,12 @@
 must not panic
 
 import ./src/crop { Crop }
+import ./src/harvest { Field, no_twin_does_better }
 import ./src/loss { Kilograms, Losses }
 import ./src/outlook { Outcome, Outlook, Weight, max_outlooks }
-import ./src/plot { Condition }
 import ./src/season { Day, DayReport, Ending, Twins }
 import ./src/soil { Soil }
-import ./src/units { Warmth, whole }
-
-const square_meters_per_hectare = 10_000
-
-// Up to a million hectares.
-pub type SquareMeters = Int where 0 <= it <= 1_000_000 * square_meters_per_hectare
-pub type KilogramsPerHectare = Int where 0 <= it <= 1_000_000
-
-// A field, or a part of one that has the same soil and damage throughout.
-pub data Field {
-  area: SquareMeters,
-  // What it yields with neither hail nor drought.
-  expected_yield: KilogramsPerHectare,
-  soil: Soil,
-}
+import ./src/units { Warmth }
 
 pub data Assessment {
   // The layers that each day's `water` is in. They're the field's, except that one which goes on
@@ -154,11 +140,11 @@ export fn forecast(field: Field, crop: Crop, known: [Day], outlooks: [Outlook]) 
   spec so_far = assess_so_far(field, crop, known)
 
   claim succeeds
-    == any year in outlooks { field.outcome_in(year, crop, so_far).ripened_on is not none }
+    == any year in outlooks { outcome_in(field, year, crop, so_far).ripened_on is not none }
   claim if succeeds { result.soil == so_far.soil and result.days == so_far.days }
   claim if succeeds {
     result.outcomes.size == outlooks.size
-      and every i, year in outlooks { result.outcomes[i] == field.outcome_in(year, crop, so_far) }
+      and every i, year in outlooks { result.outcomes[i] == outcome_in(field, year, crop, so_far) }
   }
 
   claim if succeeds {
@@ -197,7 +183,7 @@ export fn forecast(field: Field, crop: Crop, known: [Day], outlooks: [Outlook]) 
   var outcomes = List<Outcome>(), warmth: Warmth = 0
   for at, year in outlooks {
     invariant outcomes.size == at
-    invariant every i in 0..at { outcomes[i] == field.outcome_in(outlooks[i], crop, so_far) }
+    invariant every i in 0..at { outcomes[i] == outcome_in(field, outlooks[i], crop, so_far) }
     invariant every outcome in outcomes { outlook.is_in_order(outcome.harvests) }
     invariant if season.is_hail_free(known) {
       every outcome in outcomes { outlook.shows_no_hail(outcome.harvests) }
@@ -214,7 +200,7 @@ export fn forecast(field: Field, crop: Crop, known: [Day], outlooks: [Outlook]) 
       field, ending.last.twins.without_either, ending.last.twins.without_drought,
     )
     proof no_twin_does_better(field, ending.last.twins.without_drought, ending.last.twins.actual)
-    outcomes.push(field.outcome(ending, year.weight))
+    outcomes.push(outcome_of(field, ending, year.weight))
     warmth = max(warmth, ending.last.warmth)
   }
 
@@ -233,56 +219,20 @@ export fn forecast(field: Field, crop: Crop, known: [Day], outlooks: [Outlook]) 
   }
 }
 
-fn Field.outcome(self, ending: Ending, weight: Weight) -> Outcome {
-  harvests = @harvests(ending.last.twins)
+fn outcome_of(field: Field, ending: Ending, weight: Weight) -> Outcome {
+  harvests = field.harvests(ending.last.twins)
   Outcome { weight, harvests, losses: loss.split(harvests), ripened_on: ending.ripened_on }
 }
 
-spec fn Field.outcome_in(self, year: Outlook, crop: Crop, so_far: Assessment) -> Outcome {
+spec fn outcome_in(field: Field, year: Outlook, crop: Crop, so_far: Assessment) -> Outcome {
   require every report in so_far.days { report.is_sound(so_far.soil, crop) }
   require every report in so_far.days {
     report.warmth <= season.eve_of(so_far.days.size, so_far.days, so_far.soil).warmth
   }
 
-  @outcome(season.finish(so_far.soil, crop, so_far.days, year.weather), year.weight)
-}
-
-fn Field.harvests(self, twins: Twins<Condition>) -> Twins<Kilograms> {
-  Twins {
-    actual: @harvest(twins.actual),
-    without_hail: @harvest(twins.without_hail),
-    without_drought: @harvest(twins.without_drought),
-    without_either: @harvest(twins.without_either),
-  }
-}
-
-// Returns a twin's harvest, rounded down.
-fn Field.harvest(self, condition: Condition) -> Kilograms {
-  claim @yields(condition, result)
-  claim result <= @expected_harvest()
-  claim if condition.yield_built == whole and condition.yield_kept == whole {
-    result == @expected_harvest()
-  }
-
-  exact = i128(@area * @expected_yield) * (condition.yield_built * condition.yield_kept)
-  Int(exact / (i128(square_meters_per_hectare) * whole * whole))
-}
-
-spec fn Field.expected_harvest(self) -> Int { @area * @expected_yield / square_meters_per_hectare }
-
-// Says that `kilograms` is the expected yield of the whole area, times the share that was earned,
-// times the share that escaped lasting harm, with only the last fraction of a kilogram dropped.
-spec fn Field.yields(self, twin: Condition, kilograms: Int) -> Bool {
-  one_kilogram = square_meters_per_hectare * whole * whole
-  exact = @area * @expected_yield * twin.yield_built * twin.yield_kept
-  kilograms * one_kilogram <= exact < (kilograms + 1) * one_kilogram
+  outcome_of(field, season.finish(so_far.soil, crop, so_far.days, year.weather), year.weight)
 }
 
 spec fn ripens(crop: Crop, reports: [DayReport]) -> Bool {
   reports.last() is some(last) and last.warmth == crop.ripe_at()
-}
-
-proof fn no_twin_does_better(field: Field, better: Condition, twin: Condition) {
-  require twin.yield_kept <= better.yield_kept and twin.yield_built <= better.yield_built
-  claim field.harvest(twin) <= field.harvest(better)
 }

@@ -1,6 +1,7 @@
 import ./src/hail { Damage }
+import ./src/harvest { KilogramsPerHectare, SquareMeters }
 import ./src/samples { mild_day, mild_season, sample_crop, sample_soil }
-import ./src/units { Share, degree, millimeter, percent }
+import ./src/units { degree, millimeter, percent, whole }
 import ./src/weather { Weather }
 
 // One hectare that should give 10,000 kg.
@@ -112,26 +113,6 @@ test harvest_of {
   1, 9999                   => 0
   12_345, 9876              => 12_191
   10_000_000_000, 1_000_000 => 1_000_000_000_000
-}
-
-// Returns the harvest of a twin that earned and kept these shares.
-fn weight_of(
-  area: SquareMeters,
-  expected_yield: KilogramsPerHectare,
-  yield_built: Share,
-  yield_kept: Share,
-) -> Int {
-  twin = Condition { ..Condition.at_sowing(sample_soil()), yield_built, yield_kept }
-  Field { ..hectare(), area, expected_yield }.harvest(twin)
-}
-
-test "a harvest is only rounded once, at the end" {
-  // 90 percent of 12,191.922 kg is 10,972.7, but of 12,191 kg it's 10,971.9.
-  expect weight_of(12_345, 9876, whole, 90 * percent) == 10_972
-
-  // These two shares come to just under a half, which is a half to the nearest billionth.
-  expect weight_of(10_000, 10_000, 50 * percent, whole - 1) == 4999
-  expect weight_of(10_000_000_000, 1_000_000, 50 * percent, whole - 1) == 499_999_999_500
 }
 
 fn mild_year(days: Size, rain_mm: Int) -> Outlook {

@@ -1,9 +1,10 @@
 // What's proved by comparing two assessments of one field, a forecast with an assessment, or
 // several storms with one.
 
-import ./hailtwin { Field, assess_so_far, forecast }
+import ./hailtwin { assess_so_far, forecast }
 import ./src/crop { Crop }
 import ./src/hail { Chart, Charts, Damage }
+import ./src/harvest { Field }
 import ./src/outlook { Outlook, max_outlooks }
 import ./src/plot { Condition }
 import ./src/season {

@@ -71,7 +71,7 @@ no_line_is_blamed_for_wrong_tables() {
   cp "$project"/hosts/c/adjust.c "$project"/hosts/c/*.h .
   sed 's/.area = 120000/.area = -1/' "$project/hosts/c/maize.h" > maize.h
   compile adjust.c adjust
-  refuses "can't assess this season: Where at hailtwin.stet" < "$sample"
+  refuses "can't assess this season: Where at src/harvest.stet" < "$sample"
 }
 
 a_number_is_blamed_first_then_the_sighting_then_the_grain() {

@@ -1,9 +1,9 @@
 // Draws a believable field, crop and season from a seed.
 
 import random { Rng }
-import /hailtwin { Field }
 import /src/crop { Crop, Stage }
 import /src/hail { Chart, Charts, Damage }
+import /src/harvest { Field }
 import /src/outlook { Outlook }
 import /src/season { Day }
 import /src/soil { Layer, Soil }

@@ -1,7 +1,8 @@
 // What a farmer or an insurer would object to, tried by assessing one field in two ways.
 
-import /hailtwin { Assessment, Field }
+import /hailtwin { Assessment }
 import /src/hail { Damage }
+import /src/harvest { Field }
 import /src/samples { straight_chart }
 import /src/season { Day }
 import /src/soil { Layer, Soil }
