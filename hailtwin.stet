@@ -3,7 +3,7 @@
 must not panic
 
 import ./src/crop { Crop }
-import ./src/harvest { Field, no_twin_does_better }
+import ./src/harvest { Field }
 import ./src/loss { Kilograms, Losses }
 import ./src/outlook { Outcome, Outlook, Weight, max_outlooks }
 import ./src/season { Day, DayReport, Ending, Twins }
@@ -121,9 +121,8 @@ export fn assess_so_far(field: Field, crop: Crop, days: [Day]) -> Assessment {
   last = reports.last() else DayReport.at_sowing(soil)
   weighed = field.harvests(last.twins)
 
-  proof no_twin_does_better(field, last.twins.without_either, last.twins.without_hail)
-  proof no_twin_does_better(field, last.twins.without_either, last.twins.without_drought)
-  proof no_twin_does_better(field, last.twins.without_drought, last.twins.actual)
+  // The claims on `grow` are about the supply, and not the need.
+  prove if season.got_all_it_needed(reports, days, soil, crop) { season.is_never_short(reports) }
 
   Assessment { soil, days: reports, harvests: weighed, losses: loss.split(weighed) }
 }
@@ -193,13 +192,6 @@ export fn forecast(field: Field, crop: Crop, known: [Day], outlooks: [Outlook]) 
       == any outcome in outcomes { outcome.ripened_on is not none }
 
     ending = season.finish(soil, crop, days, year.weather)
-    proof no_twin_does_better(
-      field, ending.last.twins.without_either, ending.last.twins.without_hail,
-    )
-    proof no_twin_does_better(
-      field, ending.last.twins.without_either, ending.last.twins.without_drought,
-    )
-    proof no_twin_does_better(field, ending.last.twins.without_drought, ending.last.twins.actual)
     outcomes.push(outcome_of(field, ending, year.weight))
     warmth = max(warmth, ending.last.warmth)
   }

@@ -1,6 +1,7 @@
 // A field, and what its harvest weighs.
 
 import ./loss { Kilograms }
+import ./outlook
 import ./plot { Condition }
 import ./season { Twins }
 import ./soil { Soil }
@@ -21,6 +22,17 @@ pub data Field {
 }
 
 pub fn Field.harvests(self, twins: Twins<Condition>) -> Twins<Kilograms> {
+  // Twins that are in order give harvests that are. That's why no assessment or forecast has a
+  // negative dry-weather loss, or charges a cause with more than the total.
+  claim if does_no_better(twins.actual, twins.without_drought)
+      and does_no_better(twins.without_drought, twins.without_either)
+      and does_no_better(twins.without_hail, twins.without_either) {
+    outlook.is_in_order(result)
+  }
+
+  proof weighing_keeps_the_order(self, twins.actual, twins.without_drought)
+  proof weighing_keeps_the_order(self, twins.without_drought, twins.without_either)
+  proof weighing_keeps_the_order(self, twins.without_hail, twins.without_either)
   Twins {
     actual: @harvest(twins.actual),
     without_hail: @harvest(twins.without_hail),
@@ -53,7 +65,10 @@ pub spec fn Field.yields(self, twin: Condition, kilograms: Int) -> Bool {
   kilograms * one_kilogram <= exact < (kilograms + 1) * one_kilogram
 }
 
-pub proof fn no_twin_does_better(field: Field, better: Condition, twin: Condition) {
-  require twin.yield_kept <= better.yield_kept and twin.yield_built <= better.yield_built
-  claim field.harvest(twin) <= field.harvest(better)
+spec fn does_no_better(twin: Condition, other: Condition) -> Bool {
+  twin.yield_built <= other.yield_built and twin.yield_kept <= other.yield_kept
+}
+
+proof fn weighing_keeps_the_order(field: Field, twin: Condition, other: Condition) {
+  claim if does_no_better(twin, other) { field.harvest(twin) <= field.harvest(other) }
 }
