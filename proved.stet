@@ -4,6 +4,7 @@
 part proofs/storms
 
 import ./hailtwin { assess_so_far, forecast }
+import ./proofs/rounding { Spared, chart_error, harvest_error }
 import ./src/crop { Crop }
 import ./src/hail { Chart, Charts, Damage }
 import ./src/harvest { Field }
