@@ -1,5 +1,5 @@
 // What's proved by comparing two assessments of one field, a forecast with an assessment, or
-// several storms with one.
+// several storms with one. Each `pub` function is a result, and is followed by what serves it.
 
 part proofs/storms
 
@@ -65,8 +65,9 @@ proof fn hail_never_reaches_the_twins(soil: Soil, crop: Crop, days: [Day], other
   }
 }
 
-// The watered twin gives what the field would have given in any season that had the same warmth,
-// sightings and hail and never left it short, whatever that season's rain, evaporation and soil.
+// The watered twin gives what the field would have given in any season that had the same
+// temperatures, sightings and hail and never left it short, whatever that season's rain,
+// evaporation and soil.
 pub proof fn the_watered_twin_is_a_season_without_drought(
   field: Field,
   crop: Crop,
@@ -74,7 +75,7 @@ pub proof fn the_watered_twin_is_a_season_without_drought(
   wet_soil: Soil,
   wet_days: [Day],
 ) {
-  require has_same_warmth_and_hail(days, wet_days)
+  require has_same_temperatures_sightings_and_hail(days, wet_days)
   require can_be_right(crop, days) and can_be_right(crop, wet_days)
 
   spec dry = assess_so_far(field, crop, days)
@@ -85,7 +86,7 @@ pub proof fn the_watered_twin_is_a_season_without_drought(
   water_never_reaches_the_watered_twin(dry.soil, wet.soil, crop, days, wet_days, days.size)
 }
 
-spec fn has_same_warmth_and_hail(days: [Day], others: [Day]) -> Bool {
+spec fn has_same_temperatures_sightings_and_hail(days: [Day], others: [Day]) -> Bool {
   days.size == others.size and every i, day in days {
     day.weather.low == others[i].weather.low
       and day.weather.high == others[i].weather.high
@@ -110,7 +111,7 @@ proof fn water_never_reaches_the_watered_twin(
   others: [Day],
   n: Size,
 ) {
-  require has_same_warmth_and_hail(days, others) and n <= days.size
+  require has_same_temperatures_sightings_and_hail(days, others) and n <= days.size
   require sightings_can_be_right(crop, days) and sightings_can_be_right(crop, others)
 
   spec one = eve_of(n, grow(soil, crop, days), soil)
@@ -228,6 +229,10 @@ spec fn begins_with(days: [Day], known: [Day]) -> Bool {
 
 // An outlook ends just as an assessment of the known days followed by its remaining ones does,
 // whatever other outlooks are given. If that crop ripens, the forecast doesn't fail.
+//
+// Unlike its neighbors, this is ordinary code that returns whether the rule held, because
+// `forecast` can fail. A `proof fn` can't return from a `catch`, and when one only asks whether the
+// call succeeds, the prover can't show that a failure means an unripe crop.
 pub fn an_outlook_is_a_whole_season(
   field: Field,
   crop: Crop,
