@@ -41,7 +41,6 @@ pub proof fn ratios_multiply(before: Share, between: Share, after: Share, spared
   if late > 0 {
     prove (early - 1) * before * (late - 1) <= between * whole * (late - 1)
     prove (early - 1) * (late - 1) * before <= joined * whole * before
-    prove (early - 1) * (late - 1) <= joined * whole
   }
 }
 

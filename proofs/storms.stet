@@ -79,10 +79,15 @@ proof fn two_charges_come_to_one(
   require is_one_charge(charts, before, between, error) and is_one_charge(charts, between, after, 0)
   claim is_one_charge(charts, before, after, error + harvest_error)
 
+  // It holds for the plant chart alone.
   two_falls_spare_as_much_as_one(charts.plants, before.plants, between.plants, after.plants)
-  two_falls_spare_as_much_as_one(charts.leaves, before.leaves, between.leaves, after.leaves)
   plants = spared_by(charts.plants, before.plants, between.plants, after.plants)
+
+  // It holds for the leaf chart alone.
+  two_falls_spare_as_much_as_one(charts.leaves, before.leaves, between.leaves, after.leaves)
   leaves = spared_by(charts.leaves, before.leaves, between.leaves, after.leaves)
+
+  // So it holds for the two together, and then for the harvest.
   rounding.two_charts_stay_close(plants, leaves)
   both = rounding.combined(plants, leaves)
   rounding.harvests_stay_close(before.yield_kept, between.yield_kept, both, error)

@@ -30,9 +30,13 @@ pub fn Field.harvests(self, twins: Twins<Condition>) -> Twins<Kilograms> {
     outlook.is_in_order(result)
   }
 
-  proof weighing_keeps_the_order(self, twins.actual, twins.without_drought)
-  proof weighing_keeps_the_order(self, twins.without_drought, twins.without_either)
-  proof weighing_keeps_the_order(self, twins.without_hail, twins.without_either)
+  // One step for each of those three pairs.
+  proof {
+    weighing_keeps_the_order(self, twins.actual, twins.without_drought)
+    weighing_keeps_the_order(self, twins.without_drought, twins.without_either)
+    weighing_keeps_the_order(self, twins.without_hail, twins.without_either)
+  }
+
   Twins {
     actual: @harvest(twins.actual),
     without_hail: @harvest(twins.without_hail),
