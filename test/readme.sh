@@ -25,8 +25,15 @@ runs_as_shown() {
   tail -n "$(wc -l < shown)" printed | diff shown -
 }
 
+the_c_program_runs() {
+  block 'Settle a claim' c > claim.c
+  runs_as_shown 'Settle a claim'
+}
+
+the_sample_caller_runs() { runs_as_shown 'Try the sample caller'; }
+
 the_sighting_runs() { runs_as_shown 'Give the stage that was seen'; }
 
 the_forecast_runs() { runs_as_shown 'Forecast before harvest'; }
 
-run_checks the_sighting_runs the_forecast_runs
+run_checks the_c_program_runs the_sample_caller_runs the_sighting_runs the_forecast_runs
