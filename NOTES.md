@@ -55,6 +55,7 @@ These are the ones that neither SPEC.md nor README.md gives.
 
 ### Forecasts
 - An outlook that has no days beyond the known ones leaves the crop as the known days did.
+- The day of ripening counts the day of sowing as 1, and may be a known day.
 - If the crop ripens in no outlook, `NotRipe` has the most warmth that any reached.
 - Any number that's out of range is refused, even on a day that isn't used.
 

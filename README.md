@@ -262,8 +262,9 @@ lasting harm, rounded down once to a kilogram.
 
 ## The proofs in detail
 
-- **Stages.** Warmth and sightings move the crop as described. Sightings and lost grain are refused
-  in just the cases given. Adding sightings that agree with the warmth changes no answer.
+- **Stages.** Warmth and sightings move the crop through its stages as described. Sightings and lost
+  grain are refused in just the cases given. Adding sightings that agree with the warmth changes no
+  answer.
 - **Storms.** A storm does what step 4 says, to within rounding, and takes the same shares from the
   field and its watered copy. Leaves only regrow at a stage that allows it, and dead plants stay
   dead. A field with no plants left earns nothing more.
@@ -274,15 +275,17 @@ lasting harm, rounded down once to a kilogram.
 - **Soil.** Each day's rain equals the change in soil water plus runoff, drainage, evaporation and
   uptake. No layer ends a day above its field capacity, or is dried below its wilting point. The sun
   takes no more than the day's evaporation, and roots take nothing from below their greatest depth.
-- **Water.** Runoff and drainage are as step 2 says, and so is the crop's need, to within two
-  micrometers. An unwatered twin's supply is the share of that need that its roots took, to within a
-  micrometer, and is 100% just if they took it all. On a day when rain fills the soil, the crop
-  isn't short, unless it needs more than its root zone holds. That and the drainage aren't proved
-  for the first day, if a layer was sown above its field capacity.
-- **Harvests.** Harvests and losses are worked out as described. The harvest without the dry weather
-  is what any season with the same temperatures, sightings and hail would have given, if it never
-  left the field short. Neither cause is charged more than the total, and with neither, a ripe field
-  gives its expected yield. `NotRipe` comes in just the cases given.
+- **Water.** The amounts of runoff and drainage are as step 2 says, and so is the crop's need, to
+  within two micrometers. An unwatered twin's supply is the share of that need that its roots took,
+  to within a micrometer, and is 100% just if they took it all. For plants with no leaves, only that
+  last part is proved. On a day when rain fills the soil, the crop isn't short, unless it needs more
+  than its root zone holds. That and the drainage aren't proved for the first day, if a layer was
+  sown above its field capacity.
+- **Harvests.** Each harvest comes from its twin's two shares, and the losses from the harvests, as
+  described. The harvest without the dry weather is what any season with the same temperatures,
+  sightings and hail would have given, if it never left the field short. Neither cause is charged
+  more than the total, and with neither, a ripe field gives its expected yield. `NotRipe` comes in
+  just the cases given.
 - **Forecasts.** Each outlook's harvests, losses and day of ripening are those from assessing the
   known days followed by its remaining ones. The daily conditions are those of the known days. The
   means, the range and the unripe weight are as described here and in the header, and each expected
