@@ -221,6 +221,13 @@ pub proof fn only_impossible_days_are_refused(field: Field, crop: Crop, known: [
   }
 
   prove every n in 0..=known.size { warmth_by(n, crop, days) == warmth_by(n, crop, known) }
+
+  // The known days' sightings are still accepted, so only the new day's can be refused.
+  prove every i in 0..known.size {
+    before = warmth_by(i, crop, days)
+    crop.is_in_sequence(before, days[i].seen_stage)
+      and crop.is_within_reach(before, days[i].weather, days[i].seen_stage)
+  }
 }
 
 spec fn begins_with(days: [Day], known: [Day]) -> Bool {

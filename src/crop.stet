@@ -134,6 +134,7 @@ pub fn Crop.warmth_after(self, before: Warmth, weather: Weather, seen: Size?) ->
 pub fn Crop.is_within_reach(self, before: Warmth, weather: Weather, seen: Size?) -> Bool {
   proved require before <= @ripe_at() and @is_in_sequence(before, seen)
 
+  if seen is none { return true }
   ahead = @warmth_after(before, weather, seen) - @warmth_after(before, weather, none)
   ahead * whole <= sighting_reach * @ripe_at()
 }
